@@ -2,3 +2,5 @@
 // sending a schedule.
 
 pub module
+
+must be proved
