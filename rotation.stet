@@ -6,10 +6,13 @@
 // [2, 3] and [4, 5, 6]. That repeats what "longest wait first, then lowest id" would choose, in a
 // form that gives any frame without replaying those before it.
 
+part proofs/rotation
+
 pub type Frame = Int where it >= 0
 pub type SlotCount = Size where it >= 1
 
-pub data Rotation { nodes: Size, slots: SlotCount }
+// The limit is that of any list's size.
+pub data Rotation { nodes: Size, slots: SlotCount } where nodes <= 1 << 48
 
 // A large team has one member more than this. It's 0 if there are fewer nodes than slots.
 fn Rotation.small_team_size(self) -> Size { @nodes / @slots }
@@ -50,29 +53,51 @@ pub spec fn Rotation.waited(self, rank: Size, frame: Frame) -> Int {
   min(frame, if since_turn < 0 { since_turn + cycle.period } else { since_turn })
 }
 
-// Shows that `waited` means what it says.
-pub proof fn waits_are_counted(rotation: Rotation, rank: Size, frame: Frame) {
-  require rank < rotation.nodes, frame < Int.max_value()
+// The order of precedence: the longer wait, and then the lower rank.
+pub spec fn Rotation.goes_before(self, rank: Size, other: Size, frame: Frame) -> Bool {
+  require rank < @nodes, other < @nodes
 
-  claim rotation.waited(rank, 0) == 0
-  claim rotation.waited(rank, frame + 1)
-    == if rotation.admits(rank, frame) { 0 } else { rotation.waited(rank, frame) + 1 }
+  @waited(rank, frame) > @waited(other, frame)
+    or (@waited(rank, frame) == @waited(other, frame) and rank < other)
 }
 
-pub proof fn waits_are_bounded(rotation: Rotation, rank: Size, frame: Frame) {
-  require rank < rotation.nodes
+// Evenly spaced ranks: the member whose turn it is, from each of the teams of one size.
+data Run { first: Size, stride: Size, count: Size }
 
-  claim 0 <= rotation.waited(rank, frame) < rotation.nodes.ceil_div(rotation.slots)
+// The nodes that are admitted to a frame, in order of precedence.
+pub type Lineup { ahead: Run, behind: Run }
+
+pub fn Rotation.lineup(self, frame: Frame) -> Lineup {
+  size = @small_team_size()
+  large = Run {
+    first: @small_ranks() + frame % (size + 1),
+    stride: size + 1,
+    count: @large_teams(),
+  }
+
+  small = if size == 0 {
+    Run { first: 0, stride: 0, count: 0 }
+  } else {
+    Run { first: frame % size, stride: size, count: @slots - @large_teams() }
+  }
+
+  // A large team's member has waited one frame longer, except in the first round, when everyone
+  // has waited since frame 0.
+  if frame < size {
+    Lineup { ahead: small, behind: large }
+  } else {
+    Lineup { ahead: large, behind: small }
+  }
 }
 
-pub proof fn longest_waits_are_admitted(
-  rotation: Rotation,
-  inside: Size,
-  outside: Size,
-  frame: Frame,
-) {
-  require inside < rotation.nodes, outside < rotation.nodes
-  require rotation.admits(inside, frame), not rotation.admits(outside, frame)
+pub fn Lineup.size(self) -> Int { @ahead.count + @behind.count }
 
-  claim rotation.waited(inside, frame) >= rotation.waited(outside, frame)
+pub fn Lineup.rank_at(self, place: Size) -> Int {
+  require place < @size()
+
+  if place < @ahead.count {
+    @ahead.first + place * @ahead.stride
+  } else {
+    @behind.first + (place - @ahead.count) * @behind.stride
+  }
 }

@@ -30,3 +30,20 @@ test "once everyone has had a turn, the longest waits are admitted, and then the
     }
   }
 }
+
+fn lined_up(rotation: Rotation, frame: Frame) -> List<Int> {
+  lineup = rotation.lineup(frame)
+  List.filled_by(lineup.size(), place => lineup.rank_at(place))
+}
+
+test "a lineup has the admitted nodes, by longest wait and then by rank" {
+  rotation = Rotation { nodes: each(0..14), slots: each(1..7) }
+  var waits = List.filled(rotation.nodes, 0)
+  for frame in 0..60 {
+    expected = admitted(rotation, frame).sorted_by(rank => (-waits[rank], rank))
+    expect lined_up(rotation, frame) == expected
+    for rank, edit wait in waits {
+      wait = if expected.has(rank) { 0 } else { wait + 1 }
+    }
+  }
+}
