@@ -62,7 +62,8 @@ pub spec fn Rotation.goes_before(self, rank: Size, other: Size, frame: Frame) ->
 }
 
 // Evenly spaced ranks: the member whose turn it is, from each of the teams of one size.
-data Run { first: Size, stride: Size, count: Size }
+type Run { first: Size, stride: Size, count: Size }
+  claim @count * @stride <= 1 << 48
 
 // The nodes that are admitted to a frame, in order of precedence.
 pub type Lineup { ahead: Run, behind: Run }

@@ -4,3 +4,15 @@
 pub module
 
 must be proved
+must not panic
+
+import ./placement
+import ./rotation
+import ./schedule
+
+pub type Frame = rotation.Frame
+pub type Key = schedule.Key
+pub type NodeId = placement.NodeId
+pub type RosterError = schedule.RosterError
+pub type Schedule = schedule.Schedule
+pub type SlotCount = rotation.SlotCount
