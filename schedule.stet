@@ -1,7 +1,11 @@
-// What the base station and each node keep: the key, the slot count and the registered set.
+// What the base station and each node keep (the key, the slot count and the registered set), and
+// how each of them works out a frame's assignment from it.
 
-import ./placement { NodeId }
-import ./rotation { SlotCount }
+part proofs/schedule
+
+import siphash
+import ./placement { Bid, NodeId }
+import ./rotation { Frame, Rotation, SlotCount }
 
 pub type Key = [u8; 16]
 
@@ -60,4 +64,77 @@ pub fn Schedule.remove(edit self, node: NodeId) fails RosterError {
 
   rank = @rank_of(node) else fail :not_registered(node)
   _ = @nodes.remove(rank)
+}
+
+// Who transmits in one frame. Make it once, and reuse it for every frame.
+pub type Assignment {
+  pub readonly owners: List<NodeId?>,  // The index is the slot, and an idle slot has none.
+  bids: List<Bid>,                     // Room to work in.
+}
+  claim @bids.size == @owners.size
+  claim placement.has_no_repeats(@owners)
+
+pub fn Assignment.new(slot_count: SlotCount) -> Assignment {
+  claim result.owners.size == slot_count and every owner in result.owners { owner is none }
+
+  Assignment {
+    owners: List<NodeId?>.filled(slot_count, none),
+    bids: List.filled(slot_count, Bid { node: 0, slot: 0 }),
+  }
+}
+
+pub fn Assignment.slot_of(self, node: NodeId) -> Size? {
+  claim never allocates
+  claim never frees
+  claim if result is some(slot) { slot < @owners.size }
+  claim every slot, owner in @owners { (result == slot) == (owner == node) }
+
+  @owners.find(node)
+}
+
+// The slot that a node asks for: SipHash-2-4 of the frame number and then the id, as eight
+// little-endian bytes each, modulo the slot count.
+pub fn Schedule.preferred_slot(self, node: NodeId, frame: Frame) -> Size {
+  claim result < @slot_count
+
+  var message = [u8(0); 16]
+  message.store_le64(0, u64(frame))
+  message.store_le64(8, node)
+  Int(siphash.siphash(@key, message) % u64(@slot_count))
+}
+
+internal fn Schedule.rotation(self) -> Rotation {
+  Rotation { nodes: @nodes.size, slots: @slot_count }
+}
+
+// Whether a node has a slot in a frame. It hashes nothing, so a node can use it to sleep through
+// the other frames.
+pub fn Schedule.has_turn(self, node: NodeId, frame: Frame) -> Bool {
+  claim never allocates
+  claim never frees
+
+  @rank_of(node) is some(rank) and @rotation().admits(rank, frame)
+}
+
+// Replaces `assignment` with that of `frame`. Frames can be asked for in any order.
+pub fn Schedule.assign(self, frame: Frame, edit assignment: Assignment) {
+  require assignment.owners.size == @slot_count
+
+  claim never allocates
+  claim never frees
+  claim assignment.owners.size == @slot_count
+  claim every node: NodeId { assignment.owners.has(node) == @has_turn(node, frame) }
+
+  lineup = @rotation().lineup(frame)
+  proof lineup_is_whose_turn_it_is(self, frame)
+  edit bids = assignment.bids[..lineup.size()]
+  for place, edit bid in bids {
+    invariant every i in 0..place { bids[i] == @bid_at(i, frame) }
+
+    node = @nodes[lineup.rank_at(place)]
+    bid = Bid { node, slot: @preferred_slot(node, frame) }
+  }
+
+  prove bids == @bids(frame)
+  placement.place(bids, edit assignment.owners)
 }

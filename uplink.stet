@@ -10,6 +10,7 @@ import ./placement
 import ./rotation
 import ./schedule
 
+pub type Assignment = schedule.Assignment
 pub type Frame = rotation.Frame
 pub type Key = schedule.Key
 pub type NodeId = placement.NodeId

@@ -1,3 +1,5 @@
+import ./model { Model }
+
 const key: Key = [0, 1, 2, 3, 4, 5, 6, 7, 8, 9, 10, 11, 12, 13, 14, 15]
 
 test "the registered set is kept in order, without repeats" {
@@ -19,3 +21,60 @@ test "a node can't be registered or removed twice" {
 
 expect "{RosterError.already_registered(7)}" == "node 7 is already registered"
 expect "{RosterError.not_registered(7)}" == "node 7 isn't registered"
+
+type FewSlots = Int where 1 <= it <= 9
+
+fn owners_of(schedule: Schedule, frame: Frame) -> List<NodeId?> {
+  var assignment = Assignment(schedule.slot_count)
+  schedule.assign(frame, edit assignment)
+  assignment.owners
+}
+
+// The SipHash-2-4 test vectors give 0x3f2acc7f57c29bdb for this key and the bytes 0 to 15.
+test "the preferred slot is the hash of the frame and the id" {
+  schedule = Schedule(key, 1000)
+  expect schedule.preferred_slot(0x0f0e_0d0c_0b0a_0908, 0x0706_0504_0302_0100)
+    == 0x3f2a_cc7f_57c2_9bdb % 1000
+}
+
+test "a frame with no nodes is idle" { expect owners_of(Schedule(key, 2), 5) == [none, none] }
+
+test "a lone node hops to its preferred slot, and another key sends it elsewhere" {
+  schedule = Schedule(key, 16, [42])
+  slots = List.filled_by(200, frame => owners_of(schedule, frame).find(42) else panic("no slot"))
+  expect slots == List.filled_by(200, frame => schedule.preferred_slot(42, frame))
+  expect Set.of(slots).size == 16
+
+  other = Schedule([9; 16], 16, [42])
+  expect slots != List.filled_by(200, frame => other.preferred_slot(42, frame))
+}
+
+fn expect_same_as_model(any_key: Key, slot_count: SlotCount, nodes: [NodeId]) {
+  schedule = Schedule(any_key, slot_count, nodes)
+  var model = Model(any_key, slot_count, nodes), assignment = Assignment(slot_count)
+  for frame in 0..2 * nodes.size + 3 {
+    schedule.assign(frame, edit assignment)
+    owners = model.step()
+    expect assignment.owners == owners
+    for node in nodes {
+      expect assignment.slot_of(node) == owners.find(node)
+      expect schedule.has_turn(node, frame) == owners.has(node)
+    }
+  }
+}
+
+test "every small network agrees with the model" {
+  expect_same_as_model(key, each(1..8), List.filled_by(each(0..20), n => u64(1000 - 7 * n)))
+}
+
+test "any network agrees with the model" (any_key: Key, slot_count: FewSlots, nodes: List<NodeId>) {
+  expect_same_as_model(any_key, slot_count, nodes)
+}
+
+test "a node that isn't registered has no slot" {
+  schedule = Schedule(key, 4, [1, 3])
+  var assignment = Assignment(4)
+  schedule.assign(0, edit assignment)
+  stranger = u64(each(0, 2, 4))
+  expect not schedule.has_turn(stranger, 0) and assignment.slot_of(stranger) is none
+}

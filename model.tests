@@ -1,0 +1,51 @@
+// A slow, plain version of the allocator, written from SPEC.md and NOTES.md. It replays every frame
+// from 0 and counts the waits as it goes. It calls nothing of the package's.
+
+import siphash
+
+pub type Model {
+  key: [u8; 16],
+  slots: Int,
+  teams: List<List<u64>>,
+  waits: Map<u64, Int>,
+  frame: Int,
+}
+
+pub fn Model.new(key: [u8; 16], slots: Int, nodes: [u64]) -> Model {
+  // Each team takes its share of the nodes that are left, so the small teams come first.
+  var left = Set.of(nodes).keys().sorted(), teams = List<List<u64>>()
+  for teams_left in reverse 1..=slots {
+    share = left.size / teams_left
+    if share > 0 { teams.push(copy left[..share]) }
+    left.remove_range(0, share)
+  }
+
+  Model { key, slots, teams, waits: Map.of(nodes, node => (node, 0)), frame: 0 }
+}
+
+fn Model.wanted(self, node: u64) -> Int {
+  message = concat([u64(@frame).le_bytes(), node.le_bytes()])
+  Int(siphash.siphash(@key, message) % u64(@slots))
+}
+
+// Returns the owners of the next frame's slots.
+pub fn Model.step(edit self) -> List<u64?> {
+  admitted = @teams.map(team => team[@frame % team.size]).sorted_by(node => (-@waits[node], node))
+  var owners = List.filled_by(
+    @slots,
+    slot => admitted.find_where(node => @wanted(node) == slot).map(at => admitted[at]),
+  )
+
+  for loser in admitted.filter(node => not owners.has(node)) {
+    var slot = @wanted(admitted[0])
+    while owners[slot] is not none { slot = (slot + 1) % @slots }
+    owners[slot] = loser
+  }
+
+  for node in @waits.keys() {
+    @waits[node] = if owners.has(node) { 0 } else { @waits[node] + 1 }
+  }
+
+  @frame += 1
+  owners
+}
