@@ -35,6 +35,8 @@ pub fn place(bids: [Bid], edit owners: [NodeId?]) {
     if wins(bids, at) { owners[bid.slot] == bid.node }
   }
 
+  claim if bids.size == owners.size { not owners.has(none) }
+
   owners.fill(none)
   for at, bid in bids {
     invariant every slot, owner in owners {
@@ -73,6 +75,8 @@ pub fn place(bids: [Bid], edit owners: [NodeId?]) {
     cursor = next_free_slot(owners, cursor)
     owners[cursor] = bid.node
   }
+
+  proof pigeonhole(bids, bid => some(bid.node), owners)
 }
 
 fn next_free_slot(owners: [NodeId?], from: Size) -> Size {

@@ -116,6 +116,22 @@ pub fn Schedule.has_turn(self, node: NodeId, frame: Frame) -> Bool {
   @rank_of(node) is some(rank) and @rotation().admits(rank, frame)
 }
 
+// How many frames in a row a node would have sat out when `frame` begins, if the present set had
+// been registered since frame 0.
+pub spec fn Schedule.waited(self, node: NodeId, frame: Frame) -> Int {
+  rank = @rank_of(node) else return 0
+  @rotation().waited(rank, frame)
+}
+
+// Whether the slot that `node` prefers went to it, or to a rival that has precedence over it.
+pub spec fn Schedule.is_fair_to(self, node: NodeId, frame: Frame, owners: [NodeId?]) -> Bool {
+  slot = @preferred_slot(node, frame)
+  winner = (owners.get(slot) else none) else return false
+  @preferred_slot(winner, frame) == slot
+    and (@waited(winner, frame) > @waited(node, frame)
+      or (@waited(winner, frame) == @waited(node, frame) and winner <= node))
+}
+
 // Replaces `assignment` with that of `frame`. Frames can be asked for in any order.
 pub fn Schedule.assign(self, frame: Frame, edit assignment: Assignment) {
   require assignment.owners.size == @slot_count
@@ -124,6 +140,14 @@ pub fn Schedule.assign(self, frame: Frame, edit assignment: Assignment) {
   claim never frees
   claim assignment.owners.size == @slot_count
   claim every node: NodeId { assignment.owners.has(node) == @has_turn(node, frame) }
+  claim every node: NodeId {
+    if @has_turn(node, frame) { @is_fair_to(node, frame, assignment.owners) }
+  }
+
+  // No slot is idle while a node waits.
+  claim if assignment.owners.has(none) {
+    every node in @nodes { assignment.owners.has(node) }
+  }
 
   lineup = @rotation().lineup(frame)
   proof lineup_is_whose_turn_it_is(self, frame)
@@ -137,4 +161,6 @@ pub fn Schedule.assign(self, frame: Frame, edit assignment: Assignment) {
 
   prove bids == @bids(frame)
   placement.place(bids, edit assignment.owners)
+  proof contests_are_fair(self, frame, assignment.owners)
+  proof all_have_turns_if_there_is_room(self, frame)
 }

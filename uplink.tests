@@ -78,3 +78,24 @@ test "a node that isn't registered has no slot" {
   stranger = u64(each(0, 2, 4))
   expect not schedule.has_turn(stranger, 0) and assignment.slot_of(stranger) is none
 }
+
+// Returns the first frame, counting up from `start` by `step`, in which two nodes want one slot.
+fn first_contest(schedule: Schedule, a: NodeId, b: NodeId, start: Frame, step: Int) -> Frame {
+  var frame = start
+  while schedule.preferred_slot(a, frame) != schedule.preferred_slot(b, frame) { frame += step }
+  frame
+}
+
+test "of two nodes that have waited equally, the lower id wins" {
+  schedule = Schedule(key, 2, [20, 10])
+  frame = first_contest(schedule, 10, 20, start: 1, step: 1)
+  expect owners_of(schedule, frame)[schedule.preferred_slot(10, frame)] == 10
+}
+
+test "a longer wait beats a lower id" {
+  // Node 10 is in every frame, and node 30 is in the odd ones.
+  schedule = Schedule(key, 2, [10, 20, 30])
+  frame = first_contest(schedule, 10, 30, start: 1, step: 2)
+  slot = schedule.preferred_slot(10, frame)
+  expect owners_of(schedule, frame)[slot] == 30 and owners_of(schedule, frame)[1 - slot] == 10
+}

@@ -55,3 +55,55 @@ proof fn lineup_is_whose_turn_it_is(schedule: Schedule, frame: Frame) {
     rotation.admitted_is_in_lineup(turns, rank, frame)
   }
 }
+
+proof fn first_bids_have_precedence(schedule: Schedule, frame: Frame) {
+  spec bids = schedule.bids(frame)
+
+  claim every later, loser in bids {
+    every winner in bids[..later] {
+      schedule.waited(winner.node, frame) > schedule.waited(loser.node, frame)
+        or (schedule.waited(winner.node, frame) == schedule.waited(loser.node, frame)
+          and winner.node < loser.node)
+    }
+  }
+
+  spec turns = schedule.rotation()
+  spec lineup = turns.lineup(frame)
+  lineup_is_whose_turn_it_is(schedule, frame)
+  prove every place, bid in bids { schedule.rank_of(bid.node) == lineup.rank_at(place) }
+  prove every later in 0..lineup.size() {
+    every earlier in 0..later {
+      turns.goes_before(lineup.rank_at(earlier), lineup.rank_at(later), frame)
+    }
+  } by {
+    rotation.lineup_is_in_order(turns, frame, earlier, later)
+  }
+}
+
+proof fn contests_are_fair(schedule: Schedule, frame: Frame, owners: [NodeId?]) {
+  spec bids = schedule.bids(frame)
+
+  require owners.size == schedule.slot_count
+  require every at, bid in bids {
+    if placement.wins(bids, at) { owners[bid.slot] == bid.node }
+  }
+
+  claim every node: NodeId {
+    if schedule.has_turn(node, frame) { schedule.is_fair_to(node, frame, owners) }
+  }
+
+  lineup_is_whose_turn_it_is(schedule, frame)
+  first_bids_have_precedence(schedule, frame)
+  prove every at, bid in bids { schedule.is_fair_to(bid.node, frame, owners) } by {
+    if bids.find_where(rival => rival.slot == bid.slot) is some(first) {
+      prove first <= at and placement.wins(bids, first)
+      prove owners[bid.slot] == bids[first].node
+    }
+  }
+}
+
+proof fn all_have_turns_if_there_is_room(schedule: Schedule, frame: Frame) {
+  claim if schedule.nodes.size <= schedule.slot_count {
+    every node in schedule.nodes { schedule.has_turn(node, frame) }
+  }
+}
