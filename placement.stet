@@ -24,6 +24,7 @@ pub spec fn wins(bids: [Bid], at: Int) -> Bool {
 pub fn place(bids: [Bid], edit owners: [NodeId?]) {
   require bids.size <= owners.size
   proved require bids.all_distinct(bid => bid.node), every bid in bids { bid.slot < owners.size }
+  proved require every owner in owners { owner is none }
 
   claim has_no_repeats(owners)
   claim every bid in bids { owners.has(bid.node) }
@@ -37,7 +38,6 @@ pub fn place(bids: [Bid], edit owners: [NodeId?]) {
 
   claim if bids.size == owners.size { not owners.has(none) }
 
-  owners.fill(none)
   for at, bid in bids {
     invariant every slot, owner in owners {
       owner is none or any b in bids[..at] { owner == b.node and b.slot == slot }
@@ -77,6 +77,16 @@ pub fn place(bids: [Bid], edit owners: [NodeId?]) {
   }
 
   proof pigeonhole(bids, bid => some(bid.node), owners)
+}
+
+// What `place` does to an idle frame, as a value that claims can name.
+pub fn placed(bids: [Bid], slot_count: Size) -> List<NodeId?> {
+  require bids.size <= slot_count
+  proved require bids.all_distinct(bid => bid.node), every bid in bids { bid.slot < slot_count }
+
+  var owners = List<NodeId?>.filled(slot_count, none)
+  place(bids, edit owners)
+  owners
 }
 
 fn next_free_slot(owners: [NodeId?], from: Size) -> Size {

@@ -119,7 +119,10 @@ pub fn Schedule.has_turn(self, node: NodeId, frame: Frame) -> Bool {
 // How many frames in a row a node would have sat out when `frame` begins, if the present set had
 // been registered since frame 0.
 pub spec fn Schedule.waited(self, node: NodeId, frame: Frame) -> Int {
+  claim if @nodes.has(node) { 0 <= result < @nodes.size.ceil_div(@slot_count) }
+
   rank = @rank_of(node) else return 0
+  proof rotation.waits_are_bounded(@rotation(), rank, frame)
   @rotation().waited(rank, frame)
 }
 
@@ -130,6 +133,12 @@ pub spec fn Schedule.is_fair_to(self, node: NodeId, frame: Frame, owners: [NodeI
   @preferred_slot(winner, frame) == slot
     and (@waited(winner, frame) > @waited(node, frame)
       or (@waited(winner, frame) == @waited(node, frame) and winner <= node))
+}
+
+pub spec fn Schedule.is_same_network(self, other: Schedule) -> Bool {
+  @key == other.key
+    and @slot_count == other.slot_count
+    and every node: NodeId { @nodes.has(node) == other.nodes.has(node) }
 }
 
 // Replaces `assignment` with that of `frame`. Frames can be asked for in any order.
@@ -143,6 +152,9 @@ pub fn Schedule.assign(self, frame: Frame, edit assignment: Assignment) {
   claim every node: NodeId {
     if @has_turn(node, frame) { @is_fair_to(node, frame, assignment.owners) }
   }
+
+  // What `assignment` held before makes no difference.
+  claim assignment.owners == placement.placed(@bids(frame), @slot_count)
 
   // No slot is idle while a node waits.
   claim if assignment.owners.has(none) {
@@ -160,6 +172,8 @@ pub fn Schedule.assign(self, frame: Frame, edit assignment: Assignment) {
   }
 
   prove bids == @bids(frame)
+  assignment.owners.fill(none)
+  prove assignment.owners == List<NodeId?>.filled(@slot_count, none)
   placement.place(bids, edit assignment.owners)
   proof contests_are_fair(self, frame, assignment.owners)
   proof all_have_turns_if_there_is_room(self, frame)

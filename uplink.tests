@@ -99,3 +99,28 @@ test "a longer wait beats a lower id" {
   slot = schedule.preferred_slot(10, frame)
   expect owners_of(schedule, frame)[slot] == 30 and owners_of(schedule, frame)[1 - slot] == 10
 }
+
+// With few ids, steps often name the same node.
+type SmallId = u8 where it < 12
+type Change = register(SmallId) | remove(SmallId)
+
+test "an end's history makes no difference" (
+  slot_count: FewSlots,
+  changes: List<Change>,
+  frame: Frame,
+) {
+  var veteran = Schedule(key, slot_count)
+  var assignment = Assignment(slot_count)
+  var members = Set<NodeId>()
+  for step, change in changes {
+    match change {
+      :register(node) => if members.add(node) { veteran.register(node) }
+      :remove(node) => if members.swap_remove(node) { veteran.remove(node) }
+    }
+
+    veteran.assign(step, edit assignment)
+  }
+
+  veteran.assign(frame, edit assignment)
+  expect assignment.owners == owners_of(Schedule(key, slot_count, members.keys()), frame)
+}

@@ -107,3 +107,27 @@ proof fn all_have_turns_if_there_is_room(schedule: Schedule, frame: Frame) {
     every node in schedule.nodes { schedule.has_turn(node, frame) }
   }
 }
+
+// A schedule holds nothing but its key, its slot count and its set.
+pub proof fn history_leaves_no_trace(a: Schedule, b: Schedule) {
+  require a.is_same_network(b)
+
+  claim identical(a, b)
+
+  same_members_sorted(a.nodes, b.nodes, (x, y) => x < y)
+}
+
+// Shows that `waited` means what it says.
+pub proof fn waits_are_counted(schedule: Schedule, node: NodeId, frame: Frame) {
+  require frame < Int.max_value()
+
+  claim schedule.waited(node, 0) == 0
+  claim if schedule.nodes.has(node) {
+    schedule.waited(node, frame + 1)
+      == if schedule.has_turn(node, frame) { 0 } else { schedule.waited(node, frame) + 1 }
+  }
+
+  if schedule.rank_of(node) is some(rank) {
+    rotation.waits_are_counted(schedule.rotation(), rank, frame)
+  }
+}
