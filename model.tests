@@ -7,7 +7,7 @@ pub type Model {
   key: [u8; 16],
   slots: Int,
   teams: List<List<u64>>,
-  waits: Map<u64, Int>,
+  pub waits: Map<u64, Int>,
   frame: Int,
 }
 

@@ -178,3 +178,12 @@ pub fn Schedule.assign(self, frame: Frame, edit assignment: Assignment) {
   proof contests_are_fair(self, frame, assignment.owners)
   proof all_have_turns_if_there_is_room(self, frame)
 }
+
+// Returns the owner of each slot in a frame. Unlike `assign`, it allocates.
+pub fn Schedule.owners_of(self, frame: Frame) -> List<NodeId?> {
+  claim result == placement.placed(@bids(frame), @slot_count)
+
+  var assignment = Assignment(@slot_count)
+  @assign(frame, edit assignment)
+  assignment.owners
+}

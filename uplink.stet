@@ -9,11 +9,15 @@ must not panic
 import ./placement
 import ./rotation
 import ./schedule
+import ./station
 
 pub type Assignment = schedule.Assignment
 pub type Frame = rotation.Frame
 pub type Key = schedule.Key
 pub type NodeId = placement.NodeId
+pub type OutOfFrames = station.OutOfFrames
 pub type RosterError = schedule.RosterError
 pub type Schedule = schedule.Schedule
 pub type SlotCount = rotation.SlotCount
+pub type Station = station.Station
+pub type Wait = station.Wait

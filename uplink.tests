@@ -24,12 +24,6 @@ expect "{RosterError.not_registered(7)}" == "node 7 isn't registered"
 
 type FewSlots = Int where 1 <= it <= 9
 
-fn owners_of(schedule: Schedule, frame: Frame) -> List<NodeId?> {
-  var assignment = Assignment(schedule.slot_count)
-  schedule.assign(frame, edit assignment)
-  assignment.owners
-}
-
 // The SipHash-2-4 test vectors give 0x3f2acc7f57c29bdb for this key and the bytes 0 to 15.
 test "the preferred slot is the hash of the frame and the id" {
   schedule = Schedule(key, 1000)
@@ -37,11 +31,11 @@ test "the preferred slot is the hash of the frame and the id" {
     == 0x3f2a_cc7f_57c2_9bdb % 1000
 }
 
-test "a frame with no nodes is idle" { expect owners_of(Schedule(key, 2), 5) == [none, none] }
+test "a frame with no nodes is idle" { expect Schedule(key, 2).owners_of(5) == [none, none] }
 
 test "a lone node hops to its preferred slot, and another key sends it elsewhere" {
   schedule = Schedule(key, 16, [42])
-  slots = List.filled_by(200, frame => owners_of(schedule, frame).find(42) else panic("no slot"))
+  slots = List.filled_by(200, frame => schedule.owners_of(frame).find(42) else panic("no slot"))
   expect slots == List.filled_by(200, frame => schedule.preferred_slot(42, frame))
   expect Set.of(slots).size == 16
 
@@ -89,7 +83,7 @@ fn first_contest(schedule: Schedule, a: NodeId, b: NodeId, start: Frame, step: I
 test "of two nodes that have waited equally, the lower id wins" {
   schedule = Schedule(key, 2, [20, 10])
   frame = first_contest(schedule, 10, 20, start: 1, step: 1)
-  expect owners_of(schedule, frame)[schedule.preferred_slot(10, frame)] == 10
+  expect schedule.owners_of(frame)[schedule.preferred_slot(10, frame)] == 10
 }
 
 test "a longer wait beats a lower id" {
@@ -97,7 +91,7 @@ test "a longer wait beats a lower id" {
   schedule = Schedule(key, 2, [10, 20, 30])
   frame = first_contest(schedule, 10, 30, start: 1, step: 2)
   slot = schedule.preferred_slot(10, frame)
-  expect owners_of(schedule, frame)[slot] == 30 and owners_of(schedule, frame)[1 - slot] == 10
+  expect schedule.owners_of(frame)[slot] == 30 and schedule.owners_of(frame)[1 - slot] == 10
 }
 
 // With few ids, steps often name the same node.
@@ -122,5 +116,5 @@ test "an end's history makes no difference" (
   }
 
   veteran.assign(frame, edit assignment)
-  expect assignment.owners == owners_of(Schedule(key, slot_count, members.keys()), frame)
+  expect assignment.owners == Schedule(key, slot_count, members.keys()).owners_of(frame)
 }

@@ -1,0 +1,148 @@
+// The base station: a schedule, a frame counter, and how long each node has really waited.
+
+import ./placement { NodeId }
+import ./rotation { Frame }
+import ./schedule { Assignment, Schedule }
+
+pub type Station {
+  pub readonly schedule: Schedule,
+  pub readonly assignment: Assignment,  // That of the latest frame. It's idle before the first.
+  pub readonly next_frame: Frame,
+  pub readonly changed_at: Frame,  // The first frame of the present registered set.
+
+  // By rank, the frame that each node's wait began with. Keeping this, and not a count, means that
+  // a frame only touches the nodes that it serves.
+  waiting_since: List<Frame>,
+}
+  claim @assignment.owners.size == @schedule.slot_count
+  claim @waiting_since.size == @schedule.nodes.size and @changed_at <= @next_frame
+  claim every rank, since in @waiting_since {
+    since <= @next_frame
+      and @next_frame - max(since, @changed_at) <= @schedule.rotation().waited(rank, @next_frame)
+  }
+
+pub data Wait { node: NodeId, frames: Int }
+
+pub data OutOfFrames {}
+
+OutOfFrames is Shown {
+  fn text(self) -> Text { "the frame numbers have run out" }
+}
+
+// A station that restarts must carry on from the frame number that its nodes have reached.
+pub fn Station.new(take schedule: Schedule, first_frame: Frame = 0) -> Station {
+  claim identical(result.schedule, old schedule)
+  claim result.next_frame == first_frame and result.changed_at == first_frame
+  claim every node in result.schedule.nodes { result.waiting_time(node) == 0 }
+
+  proof waits_are_not_negative(schedule, first_frame)
+  Station {
+    assignment: Assignment(schedule.slot_count),
+    next_frame: first_frame,
+    changed_at: first_frame,
+    waiting_since: List.filled(schedule.nodes.size, first_frame),
+    schedule,
+  }
+}
+
+// How many frames have been run since a node last had a slot, or else since it was registered. It's
+// none for a node that isn't registered.
+pub fn Station.waiting_time(self, node: NodeId) -> Int? {
+  claim (result is not none) == @schedule.nodes.has(node)
+
+  // The part of a wait that has passed since the set last changed is under the bound.
+  claim if result is some(frames) {
+    0
+      <= min(frames, @next_frame - @changed_at)
+      < @schedule.nodes.size.ceil_div(@schedule.slot_count)
+  }
+
+  rank = try @schedule.rank_of(node)
+  proof rotation.waits_are_bounded(@schedule.rotation(), rank, @next_frame)
+  @next_frame - @waiting_since[rank]
+}
+
+// Every node's waiting time, in order of id.
+pub fn Station.waiting_times(self) -> List<Wait> {
+  claim result.size == @schedule.nodes.size
+  claim every rank, wait in result {
+    wait.node == @schedule.nodes[rank] and @waiting_time(wait.node) == wait.frames
+  }
+
+  List.filled_by(@schedule.nodes.size, rank => Wait {
+    node: @schedule.nodes[rank],
+    frames: @next_frame - @waiting_since[rank],
+  })
+}
+
+// Runs the next frame, and returns its number.
+pub fn Station.advance(edit self) -> Frame fails OutOfFrames {
+  claim never allocates
+  claim never frees
+  claim fails == (old @next_frame == Int.max_value())
+  claim if succeeds {
+    result == old @next_frame and @next_frame == result + 1
+  } else {
+    identical(self, old self)
+  }
+
+  claim identical(@schedule, old @schedule) and @changed_at == old @changed_at
+  claim if succeeds { @assignment.owners == @schedule.owners_of(result) }
+  claim if succeeds {
+    every node: NodeId {
+      if (old self).waiting_time(node) is some(before) {
+        @waiting_time(node) == if @assignment.owners.has(node) { 0 } else { before + 1 }
+      }
+    }
+  }
+
+  frame = @next_frame
+  if frame == Int.max_value() { fail OutOfFrames {} }
+  @schedule.assign(frame, edit @assignment)
+  restart_waits(@schedule.rotation(), frame, edit @waiting_since)
+  @next_frame = frame + 1
+  prove every rank in 0..@schedule.nodes.size {
+    @schedule.rotation().waited(rank, frame + 1)
+      == if @schedule.rotation().admits(rank, frame) {
+        0
+      } else {
+        @schedule.rotation().waited(rank, frame) + 1
+      }
+  } by {
+    rotation.waits_are_counted(@schedule.rotation(), rank, frame)
+  }
+
+  frame
+}
+
+fn restart_waits(turns: rotation.Rotation, frame: Frame, edit waiting_since: [Frame]) {
+  require waiting_since.size == turns.nodes, frame < Int.max_value()
+
+  claim every rank, since in waiting_since {
+    since == if turns.admits(rank, frame) { frame + 1 } else { (old waiting_since)[rank] }
+  }
+
+  lineup = turns.lineup(frame)
+  for place in 0..lineup.size() {
+    invariant every done in 0..place {
+      0 <= lineup.rank_at(done) < turns.nodes and waiting_since[lineup.rank_at(done)] == frame + 1
+    }
+
+    invariant every rank, since in waiting_since {
+      turns.admits(rank, frame) or since == (old waiting_since)[rank]
+    }
+
+    proof rotation.lineup_is_admitted(turns, frame, place)
+    waiting_since[lineup.rank_at(place)] = frame + 1
+  }
+
+  prove every rank in 0..turns.nodes {
+    if turns.admits(rank, frame) { waiting_since[rank] == frame + 1 }
+  } by {
+    rotation.admitted_is_in_lineup(turns, rank, frame)
+  }
+}
+
+proof fn waits_are_not_negative(schedule: Schedule, frame: Frame) {
+  claim every rank in 0..schedule.nodes.size { schedule.rotation().waited(rank, frame) >= 0 }
+}
