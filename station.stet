@@ -2,7 +2,7 @@
 
 import ./placement { NodeId }
 import ./rotation { Frame }
-import ./schedule { Assignment, Schedule }
+import ./schedule { Assignment, RosterError, Schedule }
 
 pub type Station {
   pub readonly schedule: Schedule,
@@ -73,6 +73,48 @@ pub fn Station.waiting_times(self) -> List<Wait> {
     node: @schedule.nodes[rank],
     frames: @next_frame - @waiting_since[rank],
   })
+}
+
+// Registers a node from the next frame on. Its wait starts at 0.
+pub fn Station.register(edit self, node: NodeId) fails RosterError {
+  claim fails == (old @schedule.nodes).has(node)
+  claim if succeeds {
+    @waiting_time(node) == 0 and @changed_at == @next_frame
+  } else {
+    identical(self, old self)
+  }
+
+  claim @next_frame == old @next_frame and identical(@assignment, old @assignment)
+  claim every other: NodeId {
+    other == node or @waiting_time(other) == (old self).waiting_time(other)
+  }
+
+  @schedule.register(node)
+  rank = @schedule.rank_of(node) else never
+  @waiting_since.insert(rank, @next_frame)
+  @changed_at = @next_frame
+  proof waits_are_not_negative(@schedule, @next_frame)
+}
+
+// Removes a node from the next frame on.
+pub fn Station.remove(edit self, node: NodeId) fails RosterError {
+  claim fails == not (old @schedule.nodes).has(node)
+  claim if succeeds {
+    @waiting_time(node) is none and @changed_at == @next_frame
+  } else {
+    identical(self, old self)
+  }
+
+  claim @next_frame == old @next_frame and identical(@assignment, old @assignment)
+  claim every other: NodeId {
+    other == node or @waiting_time(other) == (old self).waiting_time(other)
+  }
+
+  rank = @schedule.rank_of(node) else fail RosterError.not_registered(node)
+  @schedule.remove(node)
+  _ = @waiting_since.remove(rank)
+  @changed_at = @next_frame
+  proof waits_are_not_negative(@schedule, @next_frame)
 }
 
 // Runs the next frame, and returns its number.

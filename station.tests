@@ -34,3 +34,73 @@ test "frame numbers don't wrap around" {
   expect station.advance() fails OutOfFrames {}
   expect station.waiting_times().map(wait => wait.frames) == [0, 1]
 }
+
+test "a change takes effect in the next frame, and keeps the other nodes' waits" {
+  var station = Station(Schedule(key, 1, [10, 20, 30]))
+  _ = station.advance()
+  station.register(15)
+  station.remove(10)
+  expect station.assignment.owners == [10]
+  expect station.waiting_times().map(wait => (wait.node, wait.frames))
+    == [(15, 0), (20, 1), (30, 1)]
+
+  _ = station.advance()
+  expect station.assignment.owners == [20]
+}
+
+test "a refused change doesn't count as one" {
+  var station = Station(Schedule(key, 1, [10]))
+  _ = station.advance()
+  expect station.register(10) fails :already_registered(10)
+  expect station.remove(20) fails :not_registered(20)
+  expect station.changed_at == 0
+}
+
+// This is the first open question in NOTES.md.
+test "a change in every frame can keep a node out, and its waiting time shows that" {
+  var station = Station(Schedule(key, 1, [5]))
+  for frame in 0..20 {
+    rival: NodeId = if frame % 2 == 0 { 1 } else { 9 }
+    station.register(rival)
+    _ = station.advance()
+    station.remove(rival)
+  }
+
+  expect station.waiting_time(5) == 20
+}
+
+type FewSlots = Int where 1 <= it <= 4
+type SmallId = u8 where it < 12  // With few ids, steps often name the same node.
+type Step = toggle(SmallId) | run(SmallId)
+
+test "through any changes, the waits are the real ones, and the bound holds between changes" (
+  slot_count: FewSlots,
+  steps: List<Step>,
+) {
+  var station = Station(Schedule(key, slot_count)), waits = Map<NodeId, Int>(), quiet_frames = 0
+  for step in steps {
+    match step {
+      :toggle(node) => {
+        quiet_frames = 0
+        if waits.swap_remove(node) is none {
+          waits[node] = 0
+          station.register(node)
+        } else {
+          station.remove(node)
+        }
+      }
+      :run(frames) => for _ in 0..frames {
+        frame = station.advance()
+        quiet_frames += 1
+        owners = Schedule(key, slot_count, waits.keys()).owners_of(frame)
+        expect station.assignment.owners == owners
+        for node, edit wait in waits {
+          wait = if owners.has(node) { 0 } else { wait + 1 }
+          expect min(wait, quiet_frames) < station.schedule.nodes.size.ceil_div(slot_count)
+        }
+      }
+    }
+
+    expect Map.of(station.waiting_times(), wait => (wait.node, wait.frames)) == waits
+  }
+}
