@@ -38,17 +38,17 @@ pub fn place(bids: [Bid], edit owners: [NodeId?]) {
 
   claim if bids.size == owners.size { not owners.has(none) }
 
-  for at, bid in bids {
+  // Going backward, an earlier bid overwrites a later one, so there's no branch to mispredict.
+  for at, bid in reverse bids {
     invariant every slot, owner in owners {
-      owner is none or any b in bids[..at] { owner == b.node and b.slot == slot }
+      owner is none or any b in bids[at..] { owner == b.node and b.slot == slot }
     }
 
-    invariant every i in 0..at { owners[bids[i].slot] is not none }
-    invariant every i in 0..at {
+    invariant every i in at..bids.size {
       if wins(bids, i) { owners[bids[i].slot] == bids[i].node }
     }
 
-    if owners[bid.slot] is none { owners[bid.slot] = bid.node }
+    owners[bid.slot] = bid.node
   }
 
   var cursor = (bids.first() else return).slot
