@@ -53,17 +53,14 @@ pub fn place(bids: [Bid], edit owners: [NodeId?]) {
 
   var cursor = (bids.first() else return).slot
   for at, bid in bids {
-    invariant 0 <= cursor < owners.size
+    // The bids so far have one slot each, and no winner has been displaced.
     invariant has_no_repeats(owners)
     invariant every i in 0..at { owners.has(bids[i].node) }
-    invariant every owner in owners {
-      owner is none or any b in bids { owner == b.node }
-    }
-
     invariant every i in 0..bids.size {
       if wins(bids, i) { owners[bids[i].slot] == bids[i].node }
     }
 
+    // A bid that's still to come has its preferred slot, or none.
     invariant every i in at..bids.size {
       every slot, owner in owners {
         if owner == bids[i].node { slot == bids[i].slot }

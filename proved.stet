@@ -41,7 +41,6 @@ pub fn is_served_in_time(edit end: End, node: NodeId, start: Frame) -> Bool {
 
     end.schedule.assign(frame, edit end.assignment)
     if end.assignment.slot_of(node) is not none { return true }
-    proof schedule.waits_are_counted(end.schedule, node, frame)
   }
 
   false

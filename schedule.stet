@@ -173,7 +173,6 @@ pub fn Schedule.assign(self, frame: Frame, edit assignment: Assignment) {
 
   prove bids == @bids(frame)
   assignment.owners.fill(none)
-  prove assignment.owners == List<NodeId?>.filled(@slot_count, none)
   placement.place(bids, edit assignment.owners)
   proof contests_are_fair(self, frame, assignment.owners)
   proof all_have_turns_if_there_is_room(self, frame)

@@ -35,7 +35,6 @@ pub fn Station.new(take schedule: Schedule, first_frame: Frame = 0) -> Station {
   claim result.next_frame == first_frame and result.changed_at == first_frame
   claim every node in result.schedule.nodes { result.waiting_time(node) == 0 }
 
-  proof waits_are_not_negative(schedule, first_frame)
   Station {
     assignment: Assignment(schedule.slot_count),
     next_frame: first_frame,
@@ -58,7 +57,6 @@ pub fn Station.waiting_time(self, node: NodeId) -> Int? {
   }
 
   rank = try @schedule.rank_of(node)
-  proof rotation.waits_are_bounded(@schedule.rotation(), rank, @next_frame)
   @next_frame - @waiting_since[rank]
 }
 
@@ -93,7 +91,6 @@ pub fn Station.register(edit self, node: NodeId) fails RosterError {
   rank = @schedule.rank_of(node) else never
   @waiting_since.insert(rank, @next_frame)
   @changed_at = @next_frame
-  proof waits_are_not_negative(@schedule, @next_frame)
 }
 
 // Removes a node from the next frame on.
@@ -114,7 +111,6 @@ pub fn Station.remove(edit self, node: NodeId) fails RosterError {
   @schedule.remove(node)
   _ = @waiting_since.remove(rank)
   @changed_at = @next_frame
-  proof waits_are_not_negative(@schedule, @next_frame)
 }
 
 // Runs the next frame, and returns its number.
@@ -143,17 +139,6 @@ pub fn Station.advance(edit self) -> Frame fails OutOfFrames {
   @schedule.assign(frame, edit @assignment)
   restart_waits(@schedule.rotation(), frame, edit @waiting_since)
   @next_frame = frame + 1
-  prove every rank in 0..@schedule.nodes.size {
-    @schedule.rotation().waited(rank, frame + 1)
-      == if @schedule.rotation().admits(rank, frame) {
-        0
-      } else {
-        @schedule.rotation().waited(rank, frame) + 1
-      }
-  } by {
-    rotation.waits_are_counted(@schedule.rotation(), rank, frame)
-  }
-
   frame
 }
 
@@ -183,8 +168,4 @@ fn restart_waits(turns: rotation.Rotation, frame: Frame, edit waiting_since: [Fr
   } by {
     rotation.admitted_is_in_lineup(turns, rank, frame)
   }
-}
-
-proof fn waits_are_not_negative(schedule: Schedule, frame: Frame) {
-  claim every rank in 0..schedule.nodes.size { schedule.rotation().waited(rank, frame) >= 0 }
 }

@@ -34,7 +34,6 @@ proof fn lineup_is_whose_turn_it_is(schedule: Schedule, frame: Frame) {
     }
   }
 
-  rotation.lineup_is_full(turns, frame)
   prove every place in 0..lineup.size() {
     0 <= lineup.rank_at(place) < turns.nodes and turns.admits(lineup.rank_at(place), frame)
   } by {
@@ -97,7 +96,6 @@ proof fn contests_are_fair(schedule: Schedule, frame: Frame, owners: [NodeId?]) 
   prove every at, bid in bids { schedule.is_fair_to(bid.node, frame, owners) } by {
     if bids.find_where(rival => rival.slot == bid.slot) is some(first) {
       prove first <= at and placement.wins(bids, first)
-      prove owners[bid.slot] == bids[first].node
     }
   }
 }
@@ -114,6 +112,7 @@ pub proof fn history_leaves_no_trace(a: Schedule, b: Schedule) {
 
   claim identical(a, b)
 
+  // A set has only one ascending order.
   same_members_sorted(a.nodes, b.nodes, (x, y) => x < y)
 }
 
