@@ -104,3 +104,13 @@ test "through any changes, the waits are the real ones, and the bound holds betw
     expect Map.of(station.waiting_times(), wait => (wait.node, wait.frames)) == waits
   }
 }
+
+test "a large network is served in time" {
+  nodes = List.filled_by(20_011, n => u64(n) *% 0x9e37_79b9_7f4a_7c15)
+  var station = Station(Schedule(key, 4096, nodes), first_frame: 1 << 40)
+  for _ in 0..12 {
+    _ = station.advance()
+    expect Set.of(station.assignment.owners.filter_map(owner => owner)).size == 4096
+    expect station.waiting_times().all(wait => wait.frames < 5)
+  }
+}
