@@ -26,3 +26,14 @@
    it, and a tie goes to the lowest id.
 6. Only registered nodes get slots, and no slot is idle while a node waits.
 7. Working out a frame never allocates or frees memory.
+
+## Other rules
+- If the nodes outnumber the slots and don't divide evenly among them, the lower ids wait one frame
+  less between turns, as "ties go to the lowest id" implies.
+- In the first round after frame 0, the nodes that haven't had a slot all tie. The rotation picks
+  which of them are admitted, so those needn't be the lowest ids.
+- A station's change takes effect in its next frame. Until then, its assignment is still that of the
+  frame that was run, and may name a node that has been removed.
+- A node that's removed and registered again starts waiting from 0, as all nodes do at a new station.
+- An id that's repeated in the list given to a new schedule counts once.
+- Frame numbers don't wrap, as that would repeat the hops. `advance` fails at frame 2^63 - 1.

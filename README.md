@@ -1,3 +1,86 @@
 # uplink
 A Stet package that lets a radio network's base station and nodes agree on who transmits in each
-uplink slot, without sending a schedule. SPEC.md describes it, and NOTES.md lists its rules.
+uplink slot, without sending a schedule. Each end works out a frame from a secret key, the frame
+number and the set of registered nodes.
+
+Add it to a program with `stet add DIR radio/uplink`, where DIR is this folder.
+
+```stet
+import radio/uplink { Assignment, Key, Schedule, Station }
+
+fn main() {
+  key: Key = [42; 16]  // Use 16 secret, random bytes.
+
+  // At the base station.
+  var station = Station(Schedule(key, slot_count: 2, nodes: [11, 12]))
+  station.register(13)
+  frame = station.advance()
+  for slot, owner in station.assignment.owners {
+    if owner is some(node) { Console.print("slot {slot} is node {node}'s") }
+  }
+
+  for wait in station.waiting_times() { Console.print("node {wait.node} has waited {wait.frames}") }
+
+  // At node 11. Make these once, and no frame allocates.
+  schedule = Schedule(key, slot_count: 2, nodes: [13, 12, 11])
+  var assignment = Assignment(schedule.slot_count)
+
+  schedule.assign(frame, edit assignment)
+  if assignment.slot_of(11) is some(slot) { Console.print("node 11 transmits in slot {slot}") }
+}
+```
+
+**Every end has to make a registration or a removal between the same two frames.** Telling the nodes
+about it, and keeping their frame numbers in step, is up to you. demo/main.stet shows a change, and
+`stet build demo/main.stet -o tmp/demo` builds it.
+
+| Call | What it does |
+|-|-|
+| `Schedule(key, slot_count, nodes)` | Holds what every end has to share. An id is a u64. |
+| `schedule.register(id)`, `remove(id)` | Changes the set, or fails if the id is already in it, or isn't. |
+| `schedule.assign(frame, edit assignment)` | Works out any frame. It panics if the assignment was made for another slot count. |
+| `schedule.owners_of(frame)` | The same, as a new list. |
+| `schedule.has_turn(id, frame)` | Says whether a node has a slot, with no hashing, so that it can sleep if not. |
+| `schedule.preferred_slot(id, frame)` | The slot that a node asks for. |
+| `assignment.owners`, `slot_of(id)` | Each slot's owner, or one node's slot. |
+| `Station(schedule, first_frame)` | Adds a frame counter and waiting times. It has `register` and `remove` too. |
+| `station.advance()` | Runs the next frame into `station.assignment`, and returns its number. |
+| `station.waiting_time(id)`, `waiting_times()` | Frames since a node's last slot, or else since it was registered. |
+
+## How a frame is worked out
+1. **Rotation.** The ids, in ascending order, are cut into one team for each slot. The teams are as
+   equal as they can be, with the small ones first. Frame f admits member f mod size of each team.
+2. **Preference.** Each admitted node wants slot h mod slots, where h is SipHash-2-4 of the frame
+   number and then its id, as eight little-endian bytes each.
+3. **Contests.** The nodes are ordered by longest wait, and then lowest id. A slot goes to the first
+   that wants it. So that all ends agree, the wait that's used here is the one that a node would
+   have if the present set had been registered since frame 0.
+4. **Fallback.** The others, in the same order, take the free slots going up from the first node's
+   slot, and wrapping around.
+
+The key hides which slot a node will use, but not which frames it will be in.
+
+A frame takes about 35 ns a slot on a server's core, as measured by bench/main.stet: 9 µs for 256
+slots and 10,000 nodes, and 50 ms for a million slots and ten million nodes. A registration or a
+removal takes time in proportion to the number of nodes, so pass a large set to `Schedule` at once.
+
+## What's proved
+- A slot has at most one owner, a node has at most one slot, and that is below the slot count.
+- Ends with the same key, slot count and set get the same assignment, whatever they did before. So
+  two such nodes that each work out their own slot never collide.
+- While the set stays the same, every run of nodes ÷ slots frames, rounded up, has a slot for every
+  registered node. **A wait that spans a change can be longer,** and a change in every frame can keep
+  a node out. NOTES.md says why.
+- Only registered nodes get slots, exactly when `has_turn` says so, and no slot is idle while a node
+  waits.
+- An admitted node's preferred slot goes to it, or to another that wants the slot and comes before it
+  in step 3's order.
+- A station's waiting times count the frames that each node has really missed, across changes too.
+- `assign`, `has_turn`, `slot_of` and `advance` never allocate or free memory.
+- Every call ends, and none panics unless memory runs out. An assignment's size, and the ranges of
+  slot counts and frame numbers, are the caller's to get right, and are checked at run time.
+
+## What's only tested
+The hash's input is tested against a SipHash test vector. The exact teams, and which free slot each
+loser takes, are tested against a plain model that replays every frame (model.tests). That the hops
+can't be predicted rests on SipHash and on the key's secrecy.
