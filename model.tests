@@ -1,5 +1,5 @@
-// A slow, plain version of the allocator, written from SPEC.md and NOTES.md. It replays every frame
-// from 0 and counts the waits as it goes. It calls nothing of the package's.
+// A slow, plain version of the allocator, written from SPEC.md and NOTES.md. It replays frames one
+// by one and counts the waits as it goes. It calls nothing of the package's.
 
 import siphash
 
@@ -23,6 +23,14 @@ pub fn Model.new(key: [u8; 16], slots: Int, nodes: [u64]) -> Model {
   Model { key, slots, teams, waits: Map.of(nodes, node => (node, 0)), frame: 0 }
 }
 
+// Jumps ahead to a frame that's too late to reach by steps. A wait only goes back to a node's last
+// slot, so it's enough to replay the turns of the largest team.
+pub fn Model.skip_to(edit self, frame: Int) {
+  round = @teams.map(team => team.size).max() else 0
+  @frame = max(@frame, frame - round)
+  while @frame < frame { _ = @step() }
+}
+
 fn Model.wanted(self, node: u64) -> Int {
   message = concat([u64(@frame).le_bytes(), node.le_bytes()])
   Int(siphash.siphash(@key, message) % u64(@slots))
@@ -31,10 +39,8 @@ fn Model.wanted(self, node: u64) -> Int {
 // Returns the owners of the next frame's slots.
 pub fn Model.step(edit self) -> List<u64?> {
   admitted = @teams.map(team => team[@frame % team.size]).sorted_by(node => (-@waits[node], node))
-  var owners = List.filled_by(
-    @slots,
-    slot => admitted.find_where(node => @wanted(node) == slot).map(at => admitted[at]),
-  )
+  wishes = admitted.map(node => @wanted(node))
+  var owners = List.filled_by(@slots, slot => wishes.find(slot).map(at => admitted[at]))
 
   for loser in admitted.filter(node => not owners.has(node)) {
     var slot = @wanted(admitted[0])

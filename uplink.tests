@@ -43,10 +43,17 @@ test "a lone node hops to its preferred slot, and another key sends it elsewhere
   expect slots != List.filled_by(200, frame => other.preferred_slot(42, frame))
 }
 
-fn expect_same_as_model(any_key: Key, slot_count: SlotCount, nodes: [NodeId]) {
+fn expect_same_as_model(
+  any_key: Key,
+  slot_count: SlotCount,
+  nodes: [NodeId],
+  frames: Size,
+  start: Frame = 0,
+) {
   schedule = Schedule(any_key, slot_count, nodes)
   var model = Model(any_key, slot_count, nodes), assignment = Assignment(slot_count)
-  for frame in 0..2 * nodes.size + 3 {
+  model.skip_to(start)
+  for frame in start..start + frames {
     schedule.assign(frame, edit assignment)
     owners = model.step()
     expect assignment.owners == owners
@@ -58,11 +65,38 @@ fn expect_same_as_model(any_key: Key, slot_count: SlotCount, nodes: [NodeId]) {
 }
 
 test "every small network agrees with the model" {
-  expect_same_as_model(key, each(1..8), List.filled_by(each(0..20), n => u64(1000 - 7 * n)))
+  nodes = List.filled_by(each(0..20), n => u64(1000 - 7 * n))
+  expect_same_as_model(key, each(1..8), nodes, frames: 2 * nodes.size + 3)
 }
 
 test "any network agrees with the model" (any_key: Key, slot_count: FewSlots, nodes: List<NodeId>) {
-  expect_same_as_model(any_key, slot_count, nodes)
+  expect_same_as_model(any_key, slot_count, nodes, frames: 2 * nodes.size + 3)
+}
+
+test "wide frames agree with the model, early and late in a network's life" {
+  slot_count = each(17, 64, 257)
+
+  // Half empty, just full, one node too many, and with teams of two sizes.
+  node_count = each(slot_count / 2, slot_count, slot_count + 1, slot_count * 7 / 2)
+  nodes = List.filled_by(node_count, n => u64(n) *% 0x9e37_79b9_7f4a_7c15)
+  start = each(0, (1 << 32) - 3, Int.max_value() - 6)
+  expect_same_as_model(key, slot_count, nodes, frames: 6, start)
+}
+
+type ManySlots = Int where 1 <= it <= 80
+type ManyNodes = Int where 0 <= it <= 200
+
+test "any network agrees with the model in any frame" (
+  any_key: Key,
+  slot_count: ManySlots,
+  node_count: ManyNodes,
+  frame: Frame,
+) {
+  nodes = List.filled_by(node_count, n => u64(n) *% 0x9e37_79b9_7f4a_7c15)
+
+  // The model counts one frame past the last that it runs.
+  start = min(frame, Int.max_value() - 1)
+  expect_same_as_model(any_key, slot_count, nodes, frames: 1, start)
 }
 
 test "a node that isn't registered has no slot" {
