@@ -18,6 +18,34 @@ pub spec fn wins(bids: [Bid], at: Int) -> Bool {
   every earlier in 0..at { bids[earlier].slot != bids[at].slot }
 }
 
+// Whether `slot` is reached before `other`, going up from `start` and wrapping around.
+pub spec fn is_nearer(start: Int, slot: Int, other: Int) -> Bool {
+  if (slot >= start) == (other >= start) { slot < other } else { slot >= start }
+}
+
+// Whether a slot isn't free when the bid at `at` falls back: it went to a bid that preferred it, or
+// to an earlier one.
+pub spec fn is_taken(bids: [Bid], at: Int, owners: [NodeId?], slot: Int) -> Bool {
+  require 0 <= slot < owners.size
+
+  any i, rival in bids {
+    owners[slot] == rival.node and (rival.slot == slot or i < at)
+  }
+}
+
+// Whether every slot on the way from the first bid's to this bid's own was taken.
+pub spec fn skips_no_free_slot(bids: [Bid], at: Int, owners: [NodeId?]) -> Bool {
+  require 0 <= at < bids.size
+
+  every slot, owner in owners {
+    every passed in 0..owners.size {
+      if owner == bids[at].node and is_nearer(bids[0].slot, passed, slot) {
+        is_taken(bids, at, owners, passed)
+      }
+    }
+  }
+}
+
 // Gives each slot to the first bid for it. The other bids then take the free slots in turn, going
 // up from the first bid's slot and wrapping around. Starting there, and not at slot 0, makes every
 // slot equally likely for every node, so that losing a contest doesn't make a node easier to jam.
@@ -34,6 +62,10 @@ pub fn place(bids: [Bid], edit owners: [NodeId?]) {
 
   claim every at, bid in bids {
     if wins(bids, at) { owners[bid.slot] == bid.node }
+  }
+
+  claim every at, bid in bids {
+    owners[bid.slot] == bid.node or skips_no_free_slot(bids, at, owners)
   }
 
   claim if bids.size == owners.size { not owners.has(none) }
@@ -67,6 +99,17 @@ pub fn place(bids: [Bid], edit owners: [NodeId?]) {
       }
     }
 
+    // The cursor has left no free slot behind it, so searching on from there is the same as
+    // searching from the start.
+    invariant every slot, owner in owners {
+      if is_nearer(bids[0].slot, slot, cursor) { owner is not none }
+    }
+
+    invariant every slot, owner in owners { owner is none or is_taken(bids, at, owners, slot) }
+    invariant every i in 0..at {
+      owners[bids[i].slot] == bids[i].node or skips_no_free_slot(bids, i, owners)
+    }
+
     if owners[bid.slot] == bid.node { continue }
     proof a_slot_is_free(bids, owners, at)
     cursor = next_free_slot(owners, cursor)
@@ -90,6 +133,9 @@ fn next_free_slot(owners: [NodeId?], from: Size) -> Size {
   require from < owners.size
   proved require owners.has(none)
   claim result < owners.size and owners[result] is none
+  claim every slot, owner in owners {
+    if is_nearer(from, slot, result) { owner is not none }
+  }
 
   for slot in from..owners.size {
     if owners[slot] is none { return slot }

@@ -126,13 +126,39 @@ pub spec fn Schedule.waited(self, node: NodeId, frame: Frame) -> Int {
   @rotation().waited(rank, frame)
 }
 
+// The order of precedence: the longer wait, and then the lower id.
+pub spec fn Schedule.goes_before(self, node: NodeId, other: NodeId, frame: Frame) -> Bool {
+  @waited(node, frame) > @waited(other, frame)
+    or (@waited(node, frame) == @waited(other, frame) and node < other)
+}
+
+// Whether a node has a turn, and goes before all the others that do.
+pub spec fn Schedule.goes_first(self, node: NodeId, frame: Frame) -> Bool {
+  @has_turn(node, frame) and every other: NodeId {
+    if @has_turn(other, frame) { other == node or @goes_before(node, other, frame) }
+  }
+}
+
 // Whether the slot that `node` prefers went to it, or to a rival that has precedence over it.
 pub spec fn Schedule.is_fair_to(self, node: NodeId, frame: Frame, owners: [NodeId?]) -> Bool {
   slot = @preferred_slot(node, frame)
   winner = (owners.get(slot) else none) else return false
-  @preferred_slot(winner, frame) == slot
-    and (@waited(winner, frame) > @waited(node, frame)
-      or (@waited(winner, frame) == @waited(node, frame) and winner <= node))
+  @preferred_slot(winner, frame) == slot and (winner == node or @goes_before(winner, node, frame))
+}
+
+// Whether each loser has the first slot from `start` that was left for it. Every slot on the way
+// there went to a node that prefers it, or to one that goes before the loser.
+pub spec fn Schedule.falls_back_from(self, start: Int, frame: Frame, owners: [NodeId?]) -> Bool {
+  every slot, owner in owners {
+    if owner is some(loser) and @preferred_slot(loser, frame) != slot {
+      every passed, holder in owners {
+        if placement.is_nearer(start, passed, slot) {
+          holder is some(rival)
+            and (@preferred_slot(rival, frame) == passed or @goes_before(rival, loser, frame))
+        }
+      }
+    }
+  }
 }
 
 pub spec fn Schedule.is_same_network(self, other: Schedule) -> Bool {
@@ -151,6 +177,12 @@ pub fn Schedule.assign(self, frame: Frame, edit assignment: Assignment) {
   claim every node: NodeId { assignment.owners.has(node) == @has_turn(node, frame) }
   claim every node: NodeId {
     if @has_turn(node, frame) { @is_fair_to(node, frame, assignment.owners) }
+  }
+
+  // The losers take the free slots in order of precedence, going up from the first node's slot.
+  claim @nodes.is_empty() or any first in @nodes {
+    @goes_first(first, frame)
+      and @falls_back_from(@preferred_slot(first, frame), frame, assignment.owners)
   }
 
   // What `assignment` held before makes no difference.
@@ -175,6 +207,7 @@ pub fn Schedule.assign(self, frame: Frame, edit assignment: Assignment) {
   assignment.owners.fill(none)
   placement.place(bids, edit assignment.owners)
   proof contests_are_fair(self, frame, assignment.owners)
+  proof losers_fall_back_in_order(self, frame, assignment.owners)
   proof all_have_turns_if_there_is_room(self, frame)
 }
 

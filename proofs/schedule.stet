@@ -59,11 +59,7 @@ proof fn first_bids_have_precedence(schedule: Schedule, frame: Frame) {
   spec bids = schedule.bids(frame)
 
   claim every later, loser in bids {
-    every winner in bids[..later] {
-      schedule.waited(winner.node, frame) > schedule.waited(loser.node, frame)
-        or (schedule.waited(winner.node, frame) == schedule.waited(loser.node, frame)
-          and winner.node < loser.node)
-    }
+    every winner in bids[..later] { schedule.goes_before(winner.node, loser.node, frame) }
   }
 
   spec turns = schedule.rotation()
@@ -97,6 +93,32 @@ proof fn contests_are_fair(schedule: Schedule, frame: Frame, owners: [NodeId?]) 
     if bids.find_where(rival => rival.slot == bid.slot) is some(first) {
       prove first <= at and placement.wins(bids, first)
     }
+  }
+}
+
+proof fn losers_fall_back_in_order(schedule: Schedule, frame: Frame, owners: [NodeId?]) {
+  spec bids = schedule.bids(frame)
+
+  require owners.size == schedule.slot_count, placement.has_no_repeats(owners)
+  require every owner in owners {
+    owner is none or any bid in bids { owner == bid.node }
+  }
+
+  require every at, bid in bids {
+    owners[bid.slot] == bid.node or placement.skips_no_free_slot(bids, at, owners)
+  }
+
+  claim schedule.nodes.is_empty() or any first in schedule.nodes {
+    schedule.goes_first(first, frame)
+      and schedule.falls_back_from(schedule.preferred_slot(first, frame), frame, owners)
+  }
+
+  lineup_is_whose_turn_it_is(schedule, frame)
+  first_bids_have_precedence(schedule, frame)
+  if bids.first() is some(first) {
+    prove schedule.nodes.has(first.node)
+    prove schedule.goes_first(first.node, frame)
+    prove schedule.falls_back_from(first.slot, frame, owners)
   }
 }
 
