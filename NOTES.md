@@ -5,10 +5,11 @@
    while the set keeps changing.** Take one slot, and two nodes at a time. If a node is to be served
    every third frame whoever its partner is, one of those three frames has to be its own with every
    partner, and four ids can't each have one. Ends that disagree would transmit over each other, so
-   agreement always holds, and the bound counts from the last registration or removal. A wait that
-   spans a change can be longer, and a change in every frame can keep a node out for as long as that
-   goes on. For the same reason, a contest goes by the time that a node would have waited if the
-   present set had been registered since frame 0. Should changes be announced ahead, in batches?
+   agreement always holds, and the bound counts from the last registration or removal. One change
+   can nearly double a wait (rule 3), and changes that come less than a bound apart can each add as
+   much again. For the same reason, a contest goes by the time that a node would have waited if the
+   present set had been registered since frame 0. Should changes be announced ahead, in batches that
+   are at least a bound apart? Nothing makes the operator space them out today.
 2. **The collision rule alone breaks the waiting bound if there are more nodes than slots.** With
    six nodes and two slots, five may keep wanting the same slot while the sixth takes the other, and
    then one of the five waits four frames, where the bound is three. So a frame admits only as many
@@ -19,11 +20,12 @@
 1. No two nodes are given the same slot in a frame, and no node is given two.
 2. Nobody is given a slot that the frame doesn't have.
 3. While the registered set stays the same, no node goes more than nodes ÷ slots frames, rounded up,
-   without a slot.
+   without a slot. That's the set's bound. When a wait spans changes, each set adds less than its
+   own bound to it, and a set that stands for its whole bound ends it.
 4. Two ends with the same key, slot count and registered set agree on every frame, whatever each
    did before.
 5. Of the nodes admitted to a frame that want the same slot, the one that has waited longest gets
-   it, and a tie goes to the lowest id.
+   it, and a tie goes to the lowest id. The others take the free slots in the same order.
 6. Only registered nodes get slots, and no slot is idle while a node waits.
 7. Working out a frame never allocates or frees memory.
 

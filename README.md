@@ -64,23 +64,36 @@ A frame takes about 35 ns a slot on a server's core, as measured by bench/main.s
 slots and 10,000 nodes, and 50 ms for a million slots and ten million nodes. A registration or a
 removal takes time in proportion to the number of nodes, so pass a large set to `Schedule` at once.
 
+## How long a node waits
+A set's *bound* is nodes ÷ slots, rounded up. A change reshuffles the teams, so a node whose turn
+was next can find that it has just passed. Registrations and removals that are made between the same
+two frames count as one change.
+
+| Changes | Longest wait, in frames without a slot | 1,000 nodes, 16 slots |
+|-|-|-|
+| None | bound − 1 | 62 |
+| At least a bound apart | (old bound − 1) + (new bound − 1) | 124 |
+| k of them during the wait | bound − 1 for each of the k + 1 sets | 62 × (k + 1) |
+
+Such waits really occur. **So batch your changes, and let each new set stand for its bound.** Closer
+changes can keep a node out for as long as they go on. NOTES.md says why the spec's bound can't hold
+across them.
+
 ## What's proved
 - A slot has at most one owner, a node has at most one slot, and that is below the slot count.
 - Ends with the same key, slot count and set get the same assignment, whatever they did before. So
   two such nodes that each work out their own slot never collide.
 - While the set stays the same, every run of nodes ÷ slots frames, rounded up, has a slot for every
-  registered node. **A wait that spans a change can be longer,** and a change in every frame can keep
-  a node out. NOTES.md says why.
+  registered node. A wait that spans changes is longer by no more than the table above says.
 - Only registered nodes get slots, exactly when `has_turn` says so, and no slot is idle while a node
   waits.
 - An admitted node's preferred slot goes to it, or to another that wants the slot and comes before it
-  in step 3's order.
+  in step 3's order. Each loser gets exactly the slot that step 4 gives it.
 - A station's waiting times count the frames that each node has really missed, across changes too.
 - `assign`, `has_turn`, `slot_of` and `advance` never allocate or free memory.
 - Every call ends, and none panics unless memory runs out. An assignment's size, and the ranges of
   slot counts and frame numbers, are the caller's to get right, and are checked at run time.
 
 ## What's only tested
-The hash's input is tested against a SipHash test vector. The exact teams, and which free slot each
-loser takes, are tested against a plain model that replays every frame (model.tests). That the hops
-can't be predicted rests on SipHash and on the key's secrecy.
+The hash's input is tested against a SipHash test vector. The exact teams are tested against a plain
+model that replays frames (model.tests). That the hops can't be predicted rests on SipHash and on the key's secrecy.

@@ -45,3 +45,49 @@ pub fn is_served_in_time(edit end: End, node: NodeId, start: Frame) -> Bool {
 
   false
 }
+
+// The frames from one change of the set to the next. Any schedule may follow any other, so a change
+// can be any number of registrations and removals that are made between the same two frames.
+pub data Spell { schedule: Schedule, frames: Size }
+
+spec fn Spell.bound(self) -> Int { @schedule.nodes.size.ceil_div(@schedule.slot_count) }
+
+// Counts the frames that a node sits out from `start` on, while the set changes around it.
+pub fn wait_through(spells: [Spell], node: NodeId, start: Frame) -> Int {
+  require spells.all(spell => spell.schedule.nodes.has(node))
+  require spells.sum(spell => spell.frames) <= Int.max_value() - start
+
+  // Each set adds less than its own bound to the wait.
+  claim result <= spells.sum(spell => spell.bound() - 1)
+
+  // If the next set stands for as long as its bound, the wait ends there, whatever comes after.
+  claim if spells.size >= 2 and spells[1].frames >= spells[1].bound() {
+    result <= (spells[0].bound() - 1) + (spells[1].bound() - 1)
+  }
+
+  var missed = 0
+  for at, spell in spells {
+    invariant 0 <= missed <= spells[..at].sum(done => done.bound() - 1)
+    invariant every done in spells[..at] { done.frames < done.bound() }
+
+    frames = wait_within(spell, node, start + missed)
+    missed += frames
+    if frames < spell.frames { break }
+  }
+
+  missed
+}
+
+fn wait_within(spell: Spell, node: NodeId, start: Frame) -> Int {
+  require spell.schedule.nodes.has(node), spell.frames <= Int.max_value() - start
+
+  claim 0 <= result <= spell.frames and result < spell.bound()
+
+  for missed in 0..spell.frames {
+    invariant spell.schedule.waited(node, start + missed) >= missed
+
+    if spell.schedule.owners_of(start + missed).has(node) { return missed }
+  }
+
+  spell.frames
+}

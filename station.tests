@@ -69,21 +69,57 @@ test "a change in every frame can keep a node out, and its waiting time shows th
   expect station.waiting_time(5) == 20
 }
 
+// Returns the longest wait that any node has had by the end of some more frames.
+fn longest_wait(edit station: Station, frames: Size) -> Int {
+  var longest = 0
+  for _ in 0..frames {
+    _ = station.advance()
+    longest = max(longest, station.waiting_times().map(wait => wait.frames).max() else 0)
+  }
+
+  longest
+}
+
+test "with 1,000 nodes and 16 slots, one change can stretch a wait from 62 frames to 124" {
+  var station = Station(Schedule(key, 16, List.filled_by(1000, n => u64(n))))
+  expect longest_wait(edit station, 100) == 62
+
+  // Each higher id moves down a rank, so a node whose turn was next finds that it has just passed.
+  station.remove(0)
+  station.register(1000)
+  expect longest_wait(edit station, 63) == 124
+  expect longest_wait(edit station, 100) == 62
+}
+
+test "changes that come just inside the bound can each add another 62 frames" {
+  var station = Station(Schedule(key, 16, List.filled_by(1000, n => u64(n))))
+  expect longest_wait(edit station, 100) == 62
+  for changes in 1..=5 {
+    station.remove(u64(changes - 1))
+    station.register(u64(changes + 999))
+    expect longest_wait(edit station, 62) == 62 * (changes + 1)
+  }
+}
+
 type FewSlots = Int where 1 <= it <= 4
 type SmallId = u8 where it < 12  // With few ids, steps often name the same node.
 type Step = toggle(SmallId) | run(SmallId)
 
-test "through any changes, the waits are the real ones, and the bound holds between changes" (
+test "through any changes, the waits are the real ones, and each set adds less than its bound" (
   slot_count: FewSlots,
   steps: List<Step>,
 ) {
   var station = Station(Schedule(key, slot_count)), waits = Map<NodeId, Int>(), quiet_frames = 0
+
+  // For each node, the sum of bound - 1 over the sets that its present wait has had frames in.
+  var allowed = Map<NodeId, Int>()
   for step in steps {
     match step {
       :toggle(node) => {
         quiet_frames = 0
         if waits.swap_remove(node) is none {
           waits[node] = 0
+          allowed[node] = 0
           station.register(node)
         } else {
           station.remove(node)
@@ -94,9 +130,13 @@ test "through any changes, the waits are the real ones, and the bound holds betw
         quiet_frames += 1
         owners = Schedule(key, slot_count, waits.keys()).owners_of(frame)
         expect station.assignment.owners == owners
+        bound = station.schedule.nodes.size.ceil_div(slot_count)
         for node, edit wait in waits {
           wait = if owners.has(node) { 0 } else { wait + 1 }
-          expect min(wait, quiet_frames) < station.schedule.nodes.size.ceil_div(slot_count)
+          if wait <= 1 { allowed[node] = 0 }
+          if wait == 1 or quiet_frames == 1 { allowed[node] += bound - 1 }
+          expect min(wait, quiet_frames) < bound
+          expect wait <= allowed[node]
         }
       }
     }
