@@ -25,7 +25,8 @@
 4. Two ends with the same key, slot count and registered set agree on every frame, whatever each
    did before.
 5. Of the nodes admitted to a frame that want the same slot, the one that has waited longest gets
-   it, and a tie goes to the lowest id. The others take the free slots in the same order.
+   it, and a tie goes to the lowest id. The others take the free slots in the same order. Just
+   after a change, the waits that count aren't yet the real ones (question 1).
 6. Only registered nodes get slots, and no slot is idle while a node waits.
 7. Working out a frame never allocates or frees memory.
 

@@ -188,6 +188,15 @@ pub fn Schedule.assign(self, frame: Frame, edit assignment: Assignment) {
   // What `assignment` held before makes no difference.
   claim assignment.owners == placement.placed(@bids(frame), @slot_count)
 
+  // Nobody who is left out has waited longer than a node that has a slot.
+  claim every served in @nodes {
+    every other in @nodes {
+      if assignment.owners.has(served) and not assignment.owners.has(other) {
+        @waited(served, frame) >= @waited(other, frame)
+      }
+    }
+  }
+
   // No slot is idle while a node waits.
   claim if assignment.owners.has(none) {
     every node in @nodes { assignment.owners.has(node) }
@@ -208,6 +217,7 @@ pub fn Schedule.assign(self, frame: Frame, edit assignment: Assignment) {
   placement.place(bids, edit assignment.owners)
   proof contests_are_fair(self, frame, assignment.owners)
   proof losers_fall_back_in_order(self, frame, assignment.owners)
+  proof longest_waits_have_turns(self, frame)
   proof all_have_turns_if_there_is_room(self, frame)
 }
 

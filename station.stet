@@ -18,7 +18,8 @@ pub type Station {
   claim @waiting_since.size == @schedule.nodes.size and @changed_at <= @next_frame
   claim every rank, since in @waiting_since {
     since <= @next_frame
-      and @next_frame - max(since, @changed_at) <= @schedule.rotation().waited(rank, @next_frame)
+      and @next_frame - max(since, @changed_at)
+        == min(@schedule.rotation().waited(rank, @next_frame), @next_frame - @changed_at)
   }
 
 pub data Wait { node: NodeId, frames: Int }
@@ -54,6 +55,12 @@ pub fn Station.waiting_time(self, node: NodeId) -> Int? {
     0
       <= min(frames, @next_frame - @changed_at)
       < @schedule.nodes.size.ceil_div(@schedule.slot_count)
+  }
+
+  // Contests go by `waited`. That's the real wait of any node that has had a slot since the last
+  // change, and of every node if the set has stood since frame 0.
+  claim if result is some(frames) and (frames < @next_frame - @changed_at or @changed_at == 0) {
+    frames == @schedule.waited(node, @next_frame)
   }
 
   rank = try @schedule.rank_of(node)

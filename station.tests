@@ -56,7 +56,44 @@ test "a refused change doesn't count as one" {
   expect station.changed_at == 0
 }
 
+test "once a set has stood for its bound, contests go by the waits that the station reports" {
+  var station = Station(Schedule(key, 5, List.filled_by(13, n => u64(2 * n))), each(0..12))
+  for _ in 0..2 { _ = station.advance() }
+  station.register(each(1, 13, 99))
+  for _ in 0..3 { _ = station.advance() }
+  for _ in 0..20 {
+    waits = Map.of(station.waiting_times(), wait => (wait.node, wait.frames))
+    frame = station.advance()
+    owners = station.assignment.owners.filter_map(owner => owner)
+    for node, wait in waits {
+      if owners.has(node) {
+        winner = owners[station.schedule.preferred_slot(node, frame)]
+        expect (-waits[winner], winner) <= (-wait, node)
+      } else {
+        expect owners.all(owner => waits[owner] >= wait)
+      }
+    }
+  }
+}
+
 // This is the first open question in NOTES.md.
+test "just after a change, a newcomer can beat a node that has really waited longer" {
+  // Nodes 5 and 30 will have the even frames, so run up to one in which they want the same slot.
+  var station = Station(Schedule(key, 2, [10, 20, 30, 40]))
+  loop {
+    for _ in 0..2 { _ = station.advance() }
+    slot = station.schedule.preferred_slot(5, station.next_frame)
+    if station.schedule.preferred_slot(30, station.next_frame) == slot { break }
+  }
+
+  station.remove(10)
+  station.register(5)
+  expect station.waiting_time(5) == 0 and station.waiting_time(30) == 1
+  frame = station.advance()
+  expect station.assignment.slot_of(5) == station.schedule.preferred_slot(30, frame)
+}
+
+// So is this.
 test "a change in every frame can keep a node out, and its waiting time shows that" {
   var station = Station(Schedule(key, 1, [5]))
   for frame in 0..20 {

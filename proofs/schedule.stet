@@ -122,6 +122,27 @@ proof fn losers_fall_back_in_order(schedule: Schedule, frame: Frame, owners: [No
   }
 }
 
+proof fn longest_waits_have_turns(schedule: Schedule, frame: Frame) {
+  claim every inside in schedule.nodes {
+    every outside in schedule.nodes {
+      if schedule.has_turn(inside, frame) and not schedule.has_turn(outside, frame) {
+        schedule.waited(inside, frame) >= schedule.waited(outside, frame)
+      }
+    }
+  }
+
+  spec turns = schedule.rotation()
+  prove every inside in 0..turns.nodes {
+    every outside in 0..turns.nodes {
+      if turns.admits(inside, frame) and not turns.admits(outside, frame) {
+        turns.waited(inside, frame) >= turns.waited(outside, frame)
+      }
+    }
+  } by {
+    rotation.longest_waits_are_admitted(turns, inside, outside, frame)
+  }
+}
+
 proof fn all_have_turns_if_there_is_room(schedule: Schedule, frame: Frame) {
   claim if schedule.nodes.size <= schedule.slot_count {
     every node in schedule.nodes { schedule.has_turn(node, frame) }
