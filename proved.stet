@@ -4,6 +4,7 @@
 import ./placement { NodeId }
 import ./rotation { Frame }
 import ./schedule { Assignment, Schedule }
+import ./station { Station }
 
 // One end of the link, after any history at all.
 pub data End { schedule: Schedule, assignment: Assignment }
@@ -17,6 +18,39 @@ pub fn ends_agree(edit a: End, edit b: End, frame: Frame) {
   proof schedule.history_leaves_no_trace(a.schedule, b.schedule)
   a.schedule.assign(frame, edit a.assignment)
   b.schedule.assign(frame, edit b.assignment)
+}
+
+pub type Step = register(NodeId) | remove(NodeId) | advance
+
+// A node that's told of each of a station's steps, refused ones included, works out every frame as
+// the station does.
+pub fn keeps_in_step(edit station: Station, edit end: End, steps: [Step]) -> Bool {
+  proved require station.schedule.is_same_network(end.schedule)
+
+  claim result
+
+  for step in steps {
+    invariant station.schedule.is_same_network(end.schedule)
+
+    match step {
+      :register(node) => {
+        station.register(node) catch _ {}
+        end.schedule.register(node) catch _ {}
+      }
+      :remove(node) => {
+        station.remove(node) catch _ {}
+        end.schedule.remove(node) catch _ {}
+      }
+      :advance => {
+        frame = station.advance() catch _ { continue }
+        proof schedule.history_leaves_no_trace(station.schedule, end.schedule)
+        end.schedule.assign(frame, edit end.assignment)
+        if end.assignment.owners != station.assignment.owners { return false }
+      }
+    }
+  }
+
+  true
 }
 
 // Two nodes that each work out their own slot never transmit over each other.

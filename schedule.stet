@@ -161,10 +161,12 @@ pub spec fn Schedule.falls_back_from(self, start: Int, frame: Frame, owners: [No
   }
 }
 
+pub spec fn Schedule.has_same_settings(self, other: Schedule) -> Bool {
+  @key == other.key and @slot_count == other.slot_count
+}
+
 pub spec fn Schedule.is_same_network(self, other: Schedule) -> Bool {
-  @key == other.key
-    and @slot_count == other.slot_count
-    and every node: NodeId { @nodes.has(node) == other.nodes.has(node) }
+  @has_same_settings(other) and every node: NodeId { @nodes.has(node) == other.nodes.has(node) }
 }
 
 // Replaces `assignment` with that of `frame`. Frames can be asked for in any order.

@@ -89,6 +89,7 @@ pub fn Station.register(edit self, node: NodeId) fails RosterError {
     identical(self, old self)
   }
 
+  claim @schedule.has_same_settings(old @schedule)
   claim @next_frame == old @next_frame and identical(@assignment, old @assignment)
   claim every other: NodeId {
     other == node or @waiting_time(other) == (old self).waiting_time(other)
@@ -109,6 +110,7 @@ pub fn Station.remove(edit self, node: NodeId) fails RosterError {
     identical(self, old self)
   }
 
+  claim @schedule.has_same_settings(old @schedule)
   claim @next_frame == old @next_frame and identical(@assignment, old @assignment)
   claim every other: NodeId {
     other == node or @waiting_time(other) == (old self).waiting_time(other)
