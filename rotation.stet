@@ -44,6 +44,13 @@ pub fn Rotation.admits(self, rank: Size, frame: Frame) -> Bool {
   frame % cycle.period == cycle.phase
 }
 
+// The first rank in a team, and so also the end of the team before.
+pub spec fn Rotation.team_start(self, team: Int) -> Int {
+  team * (@nodes / @slots) + max(0, team - (@slots - @nodes % @slots))
+}
+
+pub spec fn Rotation.team_size(self, team: Int) -> Int { @team_start(team + 1) - @team_start(team) }
+
 // How many frames in a row a node has sat out when `frame` begins, counting from frame 0.
 pub spec fn Rotation.waited(self, rank: Size, frame: Frame) -> Int {
   require rank < @nodes

@@ -96,6 +96,7 @@ pub fn Assignment.slot_of(self, node: NodeId) -> Size? {
 // little-endian bytes each, modulo the slot count.
 pub fn Schedule.preferred_slot(self, node: NodeId, frame: Frame) -> Size {
   claim result < @slot_count
+  claim result == siphash.siphash(@key, u64(frame).le_bytes() + node.le_bytes()) % @slot_count
 
   var message = [u8(0); 16]
   message.store_le64(0, u64(frame))

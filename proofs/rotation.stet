@@ -2,6 +2,32 @@
 
 part of rotation
 
+// The teams cover all the ranks, and are as equal as they can be, with the small ones first. That
+// leaves only one way to cut them.
+pub proof fn teams_are_even(rotation: Rotation, earlier: Size, later: Size) {
+  require earlier <= later < rotation.slots
+
+  claim rotation.team_start(0) == 0 and rotation.team_start(rotation.slots) == rotation.nodes
+  claim 0 <= rotation.team_size(later) - rotation.team_size(earlier) <= 1
+}
+
+pub proof fn members_take_turns(rotation: Rotation, team: Size, member: Size, frame: Frame) {
+  require team < rotation.slots, member < rotation.team_size(team)
+
+  spec rank = rotation.team_start(team) + member
+
+  claim 0 <= rank < rotation.nodes
+  claim rotation.admits(rank, frame) == (frame % rotation.team_size(team) == member)
+
+  spec size = rotation.small_team_size()
+  spec small_teams = rotation.slots - rotation.large_teams()
+  if team < small_teams {
+    member_of_team(team, small_teams, size, member)
+  } else {
+    member_of_team(team - small_teams, rotation.large_teams(), size + 1, member)
+  }
+}
+
 // Shows that `waited` means what it says.
 pub proof fn waits_are_counted(rotation: Rotation, rank: Size, frame: Frame) {
   require rank < rotation.nodes, frame < Int.max_value()

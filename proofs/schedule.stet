@@ -173,3 +173,15 @@ pub proof fn waits_are_counted(schedule: Schedule, node: NodeId, frame: Frame) {
     rotation.waits_are_counted(schedule.rotation(), rank, frame)
   }
 }
+
+// Frame f admits member f mod size of each team, and none of the others.
+pub proof fn members_take_turns(schedule: Schedule, team: Size, member: Size, frame: Frame) {
+  spec teams = Rotation { nodes: schedule.nodes.size, slots: schedule.slot_count }
+
+  require team < schedule.slot_count, member < teams.team_size(team)
+
+  claim schedule.has_turn(schedule.nodes[teams.team_start(team) + member], frame)
+    == (frame % teams.team_size(team) == member)
+
+  rotation.members_take_turns(teams, team, member, frame)
+}
