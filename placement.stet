@@ -105,6 +105,7 @@ pub fn place(bids: [Bid], edit owners: [NodeId?]) {
       if is_nearer(bids[0].slot, slot, cursor) { owner is not none }
     }
 
+    // What a loser passes over was won, or went to an earlier loser.
     invariant every slot, owner in owners { owner is none or is_taken(bids, at, owners, slot) }
     invariant every i in 0..at {
       owners[bids[i].slot] == bids[i].node or skips_no_free_slot(bids, i, owners)

@@ -74,6 +74,10 @@ pub fn is_served_in_time(edit end: End, node: NodeId, start: Frame) -> Bool {
     invariant if end.schedule.nodes.has(node) { end.schedule.waited(node, frame) >= frame - start }
 
     end.schedule.assign(frame, edit end.assignment)
+
+    // A slot shows that it's the node's turn, which only a registered node has.
+    prove (end.assignment.slot_of(node) is not none) == end.assignment.owners.has(node)
+    prove end.assignment.owners.has(node) == end.schedule.has_turn(node, frame)
     if end.assignment.slot_of(node) is not none { return true }
   }
 

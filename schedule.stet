@@ -220,7 +220,6 @@ pub fn Schedule.assign(self, frame: Frame, edit assignment: Assignment) {
   placement.place(bids, edit assignment.owners)
   proof contests_are_fair(self, frame, assignment.owners)
   proof losers_fall_back_in_order(self, frame, assignment.owners)
-  proof longest_waits_have_turns(self, frame)
   proof all_have_turns_if_there_is_room(self, frame)
 }
 

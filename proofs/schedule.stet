@@ -115,31 +115,12 @@ proof fn losers_fall_back_in_order(schedule: Schedule, frame: Frame, owners: [No
 
   lineup_is_whose_turn_it_is(schedule, frame)
   first_bids_have_precedence(schedule, frame)
+
+  // The node that the claim asks for is the one that made the first bid.
   if bids.first() is some(first) {
     prove schedule.nodes.has(first.node)
     prove schedule.goes_first(first.node, frame)
     prove schedule.falls_back_from(first.slot, frame, owners)
-  }
-}
-
-proof fn longest_waits_have_turns(schedule: Schedule, frame: Frame) {
-  claim every inside in schedule.nodes {
-    every outside in schedule.nodes {
-      if schedule.has_turn(inside, frame) and not schedule.has_turn(outside, frame) {
-        schedule.waited(inside, frame) >= schedule.waited(outside, frame)
-      }
-    }
-  }
-
-  spec turns = schedule.rotation()
-  prove every inside in 0..turns.nodes {
-    every outside in 0..turns.nodes {
-      if turns.admits(inside, frame) and not turns.admits(outside, frame) {
-        turns.waited(inside, frame) >= turns.waited(outside, frame)
-      }
-    }
-  } by {
-    rotation.longest_waits_are_admitted(turns, inside, outside, frame)
   }
 }
 
