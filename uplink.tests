@@ -1,3 +1,5 @@
+import sim
+import tasks
 import ./model { Model }
 
 const key: Key = [0, 1, 2, 3, 4, 5, 6, 7, 8, 9, 10, 11, 12, 13, 14, 15]
@@ -105,6 +107,15 @@ test "a node that isn't registered has no slot" {
   schedule.assign(0, edit assignment)
   stranger = u64(each(0, 2, 4))
   expect not schedule.has_turn(stranger, 0) and assignment.slot_of(stranger) is none
+}
+
+test "an assignment that was made for another slot count is refused" {
+  sim.allow_panics(1)
+  size = each(3, 5)
+  expect tasks.isolated(() => {
+    var assignment = Assignment(size)
+    Schedule(key, 4, [1, 3]).assign(0, edit assignment)
+  }) fails tasks.StopReport { .. }
 }
 
 // Returns the first frame, counting up from `start` by `step`, in which two nodes want one slot.
