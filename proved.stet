@@ -121,6 +121,9 @@ fn wait_within(spell: Spell, node: NodeId, start: Frame) -> Int {
 
   claim 0 <= result <= spell.frames and result < spell.bound()
 
+  // Only a slot stops the count early.
+  claim result == spell.frames or spell.schedule.has_turn(node, start + result)
+
   for missed in 0..spell.frames {
     invariant spell.schedule.waited(node, start + missed) >= missed
 
