@@ -80,20 +80,40 @@ changes can keep a node out for as long as they go on. NOTES.md says why the spe
 across them.
 
 ## What's proved
+These hold for every key, slot count, set and frame.
 - A slot has at most one owner, a node has at most one slot, and that is below the slot count.
 - Ends with the same key, slot count and set get the same assignment, whatever they did before. So
-  two such nodes that each work out their own slot never collide.
-- While the set stays the same, every run of nodes ÷ slots frames, rounded up, has a slot for every
-  registered node. A wait that spans changes is longer by no more than the table above says.
+  two such nodes that each work out their own slot never collide, and a node that makes the same
+  changes as its station, between the same frames, agrees with it on every frame.
+- While the set stays the same, a registered node has a slot in any run of frames that's as long as
+  the bound. A wait that spans changes is no longer than the table above says.
 - Only registered nodes get slots, exactly when `has_turn` says so, and no slot is idle while a node
   waits.
-- An admitted node's preferred slot goes to it, or to another that wants the slot and comes before it
-  in step 3's order. Each loser gets exactly the slot that step 4 gives it.
+- A frame follows steps 1 to 4 exactly: the teams and their turns, what is hashed, who wins each
+  contest, and which free slot each loser takes.
 - A station's waiting times count the frames that each node has really missed, across changes too.
-- `assign`, `has_turn`, `slot_of` and `advance` never allocate or free memory.
-- Every call ends, and none panics unless memory runs out. An assignment's size, and the ranges of
-  slot counts and frame numbers, are the caller's to get right, and are checked at run time.
+- By step 3's wait, no node that's left out has waited longer than one that's admitted. That wait is
+  the one that the station reports, once the node has had a slot since the last change or restart,
+  or if the set has stood since frame 0. **For up to a bound's frames after a change, a node can
+  lose a contest, or a turn, to one that has really waited less.**
+- `assign`, `has_turn`, `slot_of` and `advance` never allocate or free memory. The compiler checks
+  that in this package's native build, but not again in your program, or for JavaScript.
+- Every call ends, and none panics unless memory runs out or a check below fails.
+
+The proofs take std's `siphash` as it is. That the hops can't be predicted rests on SipHash and on
+the key's secrecy, and nothing here checks it. Nor can the package tell whether your ends really
+have the same key, set and frame number, or whether you space out your changes.
+
+## What's checked at run time
+An assignment's size, and the ranges of slot counts and frame numbers, are the caller's to get
+right. A wrong one panics.
 
 ## What's only tested
-The hash's input is tested against a SipHash test vector. The exact teams are tested against a plain
-model that replays frames (model.tests). That the hops can't be predicted rests on SipHash and on the key's secrecy.
+- That the hash is standard SipHash-2-4, by one of its test vectors.
+- That the waits in the table are reached, so that its limits can't be lowered (station.tests).
+- That over all preferences each node gets each slot equally often, for four nodes in four slots.
+- That a frame's time stays in proportion to its slots, at a million slots (test/large.stet).
+- Which error a refused change gives. That it's refused, and changes nothing, is proved.
+
+In case a claim misstates a rule, frames are also compared with a plain model (model.tests), at up
+to 257 slots and up to the last frame that a station can run.
