@@ -1,6 +1,9 @@
 // Rules that span several calls, each as a function that makes them. The package's users can't
 // import this file.
 
+// The same line in uplink.stet only covers what that file imports.
+must be proved
+
 import ./placement { NodeId }
 import ./rotation { Frame }
 import ./schedule { Assignment, Schedule }
