@@ -35,6 +35,7 @@ pub fn Station.new(take schedule: Schedule, first_frame: Frame = 0) -> Station {
   claim identical(result.schedule, old schedule)
   claim result.next_frame == first_frame and result.changed_at == first_frame
   claim every node in result.schedule.nodes { result.waiting_time(node) == 0 }
+  claim every owner in result.assignment.owners { owner is none }
 
   Station {
     assignment: Assignment(schedule.slot_count),

@@ -16,6 +16,11 @@ test "a station runs the model's frames, and counts the same waits" {
   expect station.waiting_time(1) is none
 }
 
+test "nobody has a slot before a station's first frame" {
+  station = Station(Schedule(key, 2, [1, 2, 3]), first_frame: each(0, 7))
+  expect station.assignment.owners == [none, none]
+}
+
 test "a restarted station carries on with the same assignments" {
   schedule = Schedule(key, 3, [1, 2, 3, 4, 5, 6, 7])
   var original = Station(schedule), restarted = Station(schedule, first_frame: 11)
