@@ -15,6 +15,12 @@
    then one of the five waits four frames, where the bound is three. So a frame admits only as many
    nodes as it has slots, chosen by rotation from those that have waited longest, and the collision
    rule places those. Is that the "fair rotation" that was meant?
+3. **In the first round after frame 0, a tie can go to a higher id.** The nodes that haven't had a
+   slot all tie, and the rotation picks which of them are admitted. With ids 1 to 4 and two slots,
+   frame 0 admits 1 and 3, so 3 gets a slot that 2 also wants. It lasts for nodes ÷ slots frames,
+   rounded down, and nobody waits beyond the bound. Admitting the lowest ids first would leave the
+   teams unsettled for many rounds, and we know no way to work out such a frame without replaying
+   those before it. Is the exception acceptable?
 
 ## Rules that must always hold
 1. No two nodes are given the same slot in a frame, and no node is given two.
@@ -33,8 +39,6 @@
 ## Other rules
 - If the nodes outnumber the slots and don't divide evenly among them, the lower ids wait one frame
   less between turns, as "ties go to the lowest id" implies.
-- In the first round after frame 0, the nodes that haven't had a slot all tie. The rotation picks
-  which of them are admitted, so those needn't be the lowest ids.
 - A station's change takes effect in its next frame. Until then, its assignment is still that of the
   frame that was run, and may name a node that has been removed.
 - A node that's removed and registered again starts waiting from 0, as all nodes do at a new station.

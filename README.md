@@ -92,10 +92,11 @@ These hold for every key, slot count, set and frame.
 - A frame follows steps 1 to 4 exactly: the teams and their turns, what is hashed, who wins each
   contest, and which free slot each loser takes.
 - A station's waiting times count the frames that each node has really missed, across changes too.
-- By step 3's wait, no node that's left out has waited longer than one that's admitted. That wait is
-  the one that the station reports, once the node has had a slot since the last change or restart,
-  or if the set has stood since frame 0. **For up to a bound's frames after a change, a node can
-  lose a contest, or a turn, to one that has really waited less.**
+- By step 3's wait, no node that's left out has waited longer than one that's admitted. A tie for a
+  turn goes to the lower id, except in the first nodes ÷ slots frames from frame 0.
+- Step 3's wait is the one that the station reports, once the node has had a slot since the last
+  change or restart, or if the set has stood since frame 0. **For up to a bound's frames after a
+  change, a node can lose a contest, or a turn, to one that has really waited less.**
 - `assign`, `has_turn`, `slot_of` and `advance` never allocate or free memory. The compiler checks
   that in this package's native build, but not again in your program, or for JavaScript.
 - Every call ends, and none panics unless memory runs out or a check below fails.

@@ -53,6 +53,9 @@ pub proof fn longest_waits_are_admitted(
   require rotation.admits(inside, frame), not rotation.admits(outside, frame)
 
   claim rotation.waited(inside, frame) >= rotation.waited(outside, frame)
+
+  // After the first round, a tie goes to the lower rank too.
+  claim if frame >= rotation.nodes / rotation.slots { rotation.goes_before(inside, outside, frame) }
 }
 
 pub proof fn lineup_is_full(rotation: Rotation, frame: Frame) {

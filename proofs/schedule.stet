@@ -166,3 +166,20 @@ pub proof fn members_take_turns(schedule: Schedule, team: Size, member: Size, fr
 
   rotation.members_take_turns(teams, team, member, frame)
 }
+
+// After the first round, a node that's left out would have lost a contest with any that has a turn.
+pub proof fn turns_go_by_precedence(
+  schedule: Schedule,
+  served: NodeId,
+  other: NodeId,
+  frame: Frame,
+) {
+  require frame >= schedule.nodes.size / schedule.slot_count, schedule.nodes.has(other)
+  require schedule.has_turn(served, frame), not schedule.has_turn(other, frame)
+
+  claim schedule.goes_before(served, other, frame)
+
+  if schedule.rank_of(served) is some(inside) and schedule.rank_of(other) is some(outside) {
+    rotation.longest_waits_are_admitted(schedule.rotation(), inside, outside, frame)
+  }
+}
