@@ -21,6 +21,13 @@
    rounded down, and nobody waits beyond the bound. Admitting the lowest ids first would leave the
    teams unsettled for many rounds, and we know no way to work out such a frame without replaying
    those before it. Is the exception acceptable?
+4. **Falling back "in the same order" undoes much of "hops unpredictably to eavesdroppers".** Over a
+   third of a full frame's nodes lose, and they take the free slots one after another, in an order
+   that needs no key. With 256 slots, jamming the slot after the second last node's hits the last
+   node in about 15% of frames, where chance is 0.4%. More slots don't help, and nor would falling
+   back from slot 0. If the losers took the free slots in a keyed shuffle, it would be down to
+   chance, but their order would no longer show in their slots, and every end would have to be
+   updated at once. Which matters more? Today the order is kept.
 
 ## Rules that must always hold
 1. No two nodes are given the same slot in a frame, and no node is given two.

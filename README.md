@@ -58,7 +58,10 @@ about it, and keeping their frame numbers in step, is up to you. demo/main.stet 
 4. **Fallback.** The others, in the same order, take the free slots going up from the first node's
    slot, and wrapping around.
 
-The key hides which slot a node will use, but not which frames it will be in.
+The key hides which slot a node prefers, but not which frames it will be in, or the order of step 3.
+**So a listener with no key can often guess a loser's slot from the one before it.** In a full frame
+of 256 slots or more, the last node in that order comes just after the second last about 15% of the
+time. Don't count on the hops against a jammer that can tell who is transmitting.
 
 A frame takes about 35 ns a slot on a server's core, as measured by bench/main.stet: 9 µs for 256
 slots and 10,000 nodes, and 50 ms for a million slots and ten million nodes. A registration or a
@@ -101,9 +104,9 @@ These hold for every key, slot count, set and frame.
   that in this package's native build, but not again in your program, or for JavaScript.
 - Every call ends, and none panics unless memory runs out or a check below fails.
 
-The proofs take std's `siphash` as it is. That the hops can't be predicted rests on SipHash and on
-the key's secrecy, and nothing here checks it. Nor can the package tell whether your ends really
-have the same key, set and frame number, or whether you space out your changes.
+The proofs take std's `siphash` as it is. That the preferred slots can't be predicted rests on
+SipHash and on the key's secrecy, and nothing here checks it. Nor can the package tell whether your
+ends really have the same key, set and frame number, or whether you space out your changes.
 
 ## What's checked at run time
 An assignment's size, and the ranges of slot counts and frame numbers, are the caller's to get

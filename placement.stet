@@ -48,7 +48,8 @@ pub spec fn skips_no_free_slot(bids: [Bid], at: Int, owners: [NodeId?]) -> Bool 
 
 // Gives each slot to the first bid for it. The other bids then take the free slots in turn, going
 // up from the first bid's slot and wrapping around. Starting there, and not at slot 0, makes every
-// slot equally likely for every node, so that losing a contest doesn't make a node easier to jam.
+// slot equally likely for every node. But the losers land close to one another, so one's slot gives
+// away much of the next one's (see the open questions in NOTES.md).
 pub fn place(bids: [Bid], edit owners: [NodeId?]) {
   require bids.size <= owners.size
   proved require bids.all_distinct(bid => bid.node), every bid in bids { bid.slot < owners.size }

@@ -146,6 +146,21 @@ test "a longer wait beats a lower id" {
   expect schedule.owners_of(frame)[slot] == 30 and schedule.owners_of(frame)[1 - slot] == 10
 }
 
+// This is an open question in NOTES.md.
+test "with no key, a listener can often guess that a node comes just after the one before it" {
+  // All are in every frame, so nodes 254 and 255 are the last two to fall back.
+  schedule = Schedule(key, 256, List.filled_by(256, n => u64(n)))
+  var assignment = Assignment(256), right_guesses = 0
+  for frame in 0..1000 {
+    schedule.assign(frame, edit assignment)
+    heard = assignment.slot_of(254) else panic("no slot")
+    if assignment.slot_of(255) == heard + 1 { right_guesses += 1 }
+  }
+
+  // Chance would give about 4.
+  expect right_guesses == 135
+}
+
 // With few ids, steps often name the same node.
 type SmallId = u8 where it < 12
 type Change = register(SmallId) | remove(SmallId)
