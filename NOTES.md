@@ -7,9 +7,11 @@
    partner, and four ids can't each have one. Ends that disagree would transmit over each other, so
    agreement always holds, and the bound counts from the last registration or removal. One change
    can nearly double a wait (rule 3), and changes that come less than a bound apart can each add as
-   much again. For the same reason, a contest goes by the time that a node would have waited if the
+   much again. It takes no attacker: one node that keeps joining and leaving can starve a quarter of
+   the network. For the same reason, a contest goes by the time that a node would have waited if the
    present set had been registered since frame 0. Should changes be announced ahead, in batches that
-   are at least a bound apart? Nothing makes the operator space them out today.
+   are at least a bound apart? Nothing makes the operator space them out today, as that would mean
+   refusing or delaying a registration, or the removal of a stolen node.
 2. **The collision rule alone breaks the waiting bound if there are more nodes than slots.** With
    six nodes and two slots, five may keep wanting the same slot while the sixth takes the other, and
    then one of the five waits four frames, where the bound is three. So a frame admits only as many

@@ -78,9 +78,11 @@ two frames count as one change.
 | At least a bound apart | (old bound − 1) + (new bound − 1) | 124 |
 | k of them during the wait | bound − 1 for each of the k + 1 sets | 62 × (k + 1) |
 
-Such waits really occur. **So batch your changes, and let each new set stand for its bound.** Closer
-changes can keep a node out for as long as they go on. NOTES.md says why the spec's bound can't hold
-across them.
+Such waits really occur. **So batch your changes, and let each new set stand for its bound.** The
+present set has stood for `station.next_frame - station.changed_at` frames. Closer changes can keep
+nodes out for as long as they go on: of those 1,000 nodes, one that joins and leaves in alternate
+frames can keep 248 others from ever having a slot. NOTES.md says why the spec's bound can't hold
+across changes.
 
 ## What's proved
 These hold for every key, slot count, set and frame.

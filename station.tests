@@ -143,6 +143,28 @@ test "changes that come just inside the bound can each add another 62 frames" {
   }
 }
 
+test "one node that joins and leaves in alternate frames keeps a quarter of the network out" {
+  var station = Station(Schedule(key, 16, List.filled_by(1000, n => u64(n))))
+  for frame in 0..1000 {
+    _ = station.advance()
+    if frame % 2 == 0 { station.remove(0) } else { station.register(0) }
+  }
+
+  expect station.waiting_times().count(wait => wait.frames == 1000) == 248
+}
+
+test "the same node does bounded harm if each set is left to stand for its bound" {
+  var station = Station(Schedule(key, 16, List.filled_by(1000, n => u64(n))))
+  for _ in 0..1000 {
+    expect longest_wait(edit station, 1) <= 124
+    if station.next_frame - station.changed_at >= station.schedule.nodes.size.ceil_div(16) {
+      if station.waiting_time(0) is none { station.register(0) } else { station.remove(0) }
+    }
+  }
+
+  expect station.changed_at == 15 * 63
+}
+
 type FewSlots = Int where 1 <= it <= 4
 type SmallId = u8 where it < 12  // With few ids, steps often name the same node.
 type Step = toggle(SmallId) | run(SmallId)
