@@ -43,9 +43,9 @@ about it, and keeping their frame numbers in step, is up to you. demo/main.stet 
 | `schedule.has_turn(id, frame)` | Says whether a node has a slot, with no hashing, so that it can sleep if not. |
 | `schedule.preferred_slot(id, frame)` | The slot that a node asks for. |
 | `assignment.owners`, `slot_of(id)` | Each slot's owner, or one node's slot. |
-| `Station(schedule, first_frame)` | Adds a frame counter and waiting times. It has `register` and `remove` too. |
+| `Station(schedule, first_frame)` | Adds a frame counter and waiting times. It has `register` and `remove` too. After a restart, pass the frame that the nodes have reached, as the default is 0. |
 | `station.advance()` | Runs the next frame into `station.assignment`, and returns its number. |
-| `station.waiting_time(id)`, `waiting_times()` | Frames since a node's last slot, or else since it was registered. |
+| `station.waiting_time(id)`, `waiting_times()` | Frames since a node's last slot, or since it was registered or the station was started, if that's later. |
 
 ## How a frame is worked out
 1. **Rotation.** The ids, in ascending order, are cut into one team for each slot. The teams are as
@@ -97,11 +97,12 @@ These hold for every key, slot count, set and frame.
 - A frame follows steps 1 to 4 exactly: the teams and their turns, what is hashed, who wins each
   contest, and which free slot each loser takes.
 - A station's waiting times count the frames that each node has really missed, across changes too.
+  A restart sets them to 0.
 - By step 3's wait, no node that's left out has waited longer than one that's admitted. A tie for a
   turn goes to the lower id, except in the first nodes ÷ slots frames from frame 0.
 - Step 3's wait is the one that the station reports, once the node has had a slot since the last
-  change or restart, or if the set has stood since frame 0. **For up to a bound's frames after a
-  change, a node can lose a contest, or a turn, to one that has really waited less.**
+  change or restart, or if there has been neither since frame 0. **For up to a bound's frames after
+  a change, a node can lose a contest, or a turn, to one that has really waited less.**
 - `assign`, `has_turn`, `slot_of` and `advance` never allocate or free memory. The compiler checks
   that in this package's native build, but not again in your program, or for JavaScript.
 - Every call ends, and none panics unless memory runs out or a check below fails.

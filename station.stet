@@ -59,7 +59,7 @@ pub fn Station.waiting_time(self, node: NodeId) -> Int? {
   }
 
   // Contests go by `waited`. That's the real wait of any node that has had a slot since the last
-  // change, and of every node if the set has stood since frame 0.
+  // change, and of every node if the station has run this set since frame 0.
   claim if result is some(frames) and (frames < @next_frame - @changed_at or @changed_at == 0) {
     frames == @schedule.waited(node, @next_frame)
   }

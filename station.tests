@@ -33,6 +33,14 @@ test "a restarted station carries on with the same assignments" {
   expect restarted.waiting_times() == original.waiting_times()
 }
 
+test "a restarted station counts waits from the restart, even if the set has stood since frame 0" {
+  schedule = Schedule(key, 1, [1, 2, 3])
+  var original = Station(schedule), restarted = Station(schedule, first_frame: 4)
+  for _ in 0..5 { _ = original.advance() }
+  _ = restarted.advance()
+  expect original.waiting_time(3) == 2 and restarted.waiting_time(3) == 1
+}
+
 test "frame numbers don't wrap around" {
   var station = Station(Schedule(key, 1, [1, 2]), first_frame: Int.max_value() - 1)
   expect station.advance() == Int.max_value() - 1
