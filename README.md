@@ -65,7 +65,9 @@ time. Don't count on the hops against a jammer that can tell who is transmitting
 
 A frame takes about 35 ns a slot on a server's core, as measured by bench/main.stet: 9 µs for 256
 slots and 10,000 nodes, and 50 ms for a million slots and ten million nodes. A registration or a
-removal takes time in proportion to the number of nodes, so pass a large set to `Schedule` at once.
+removal takes time in proportion to the number of nodes, so pass a large set to `Schedule` at once: a
+million nodes take 50 ms that way, and three minutes one by one. `slot_of` searches the slots, so to
+read a whole frame, use `owners`.
 
 ## How long a node waits
 A set's *bound* is nodes ÷ slots, rounded up. A change reshuffles the teams, so a node whose turn
