@@ -86,9 +86,12 @@ pub fn place(bids: [Bid], edit owners: [NodeId?]) {
 
   var cursor = (bids.first() else return).slot
   for at, bid in bids {
-    // The bids so far have one slot each, and no winner has been displaced.
     invariant has_no_repeats(owners)
+
+    // The bids so far have a slot each.
     invariant every i in 0..at { owners.has(bids[i].node) }
+
+    // No winner has been displaced.
     invariant every i in 0..bids.size {
       if wins(bids, i) { owners[bids[i].slot] == bids[i].node }
     }

@@ -179,6 +179,7 @@ pub proof fn turns_go_by_precedence(
 
   claim schedule.goes_before(served, other, frame)
 
+  // Ranks are in order of id, so this is the rotation's own rule.
   if schedule.rank_of(served) is some(inside) and schedule.rank_of(other) is some(outside) {
     rotation.longest_waits_are_admitted(schedule.rotation(), inside, outside, frame)
   }
