@@ -1,6 +1,6 @@
 import ./model { Model }
 
-const key = [u8(7); 16]
+const key = [u8(42); 16]
 
 test "a station runs the model's frames, and counts the same waits" {
   slot_count = each(1..6)
@@ -171,6 +171,18 @@ test "the same node does bounded harm if each set is left to stand for its bound
   }
 
   expect station.changed_at == 15 * 63
+}
+
+fn toggle(edit station: Station, node: NodeId) {
+  if station.schedule.nodes.has(node) { station.remove(node) } else { station.register(node) }
+}
+
+test "a node that tries to join or leave before every frame keeps nobody waiting over 124 frames" {
+  var station = Station(Schedule(key, 16, List.filled_by(1000, n => u64(n + 1))))
+  for _ in 0..5000 {
+    toggle(edit station, 0) catch _ {}
+    expect longest_wait(edit station, 1) <= 124
+  }
 }
 
 type FewSlots = Int where 1 <= it <= 4
