@@ -56,6 +56,49 @@ pub fn keeps_in_step(edit station: Station, edit end: End, steps: [Step]) -> Boo
   true
 }
 
+// The most frames that the present set can add to a wait.
+spec fn longest_wait(station: Station) -> Int {
+  max(station.schedule.nodes.size.ceil_div(station.schedule.slot_count) - 1, 0)
+}
+
+// Whatever an operator asks of a station, a node's wait goes back no further than the set before
+// the present one, and is at most (old bound - 1) + (new bound - 1) frames.
+pub fn waits_span_one_change(
+  take network: Schedule,
+  first_frame: Frame,
+  steps: [Step],
+  node: NodeId,
+) -> ProofOnly<Bool> {
+  claim result
+
+  var station = Station(network, first_frame)
+  spec var old_set_began = first_frame
+  spec var old_longest_wait = 0
+  for step in steps {
+    invariant old_longest_wait >= 0 and old_set_began <= station.changed_at
+    invariant if station.waiting_time(node) is some(frames) {
+      station.next_frame - frames >= max(old_set_began, station.changed_at - old_longest_wait)
+    }
+
+    spec before = station
+    match step {
+      :register(other) => station.register(other) catch _ {}
+      :remove(other) => station.remove(other) catch _ {}
+      :advance => _ = station.advance() catch _ { continue }
+    }
+
+    spec is_new_set = station.changed_at != before.changed_at
+    spec old_set_began = if is_new_set { before.changed_at } else { old_set_began }
+    spec old_longest_wait = if is_new_set { longest_wait(before) } else { old_longest_wait }
+  }
+
+  frames = station.waiting_time(node) else 0
+  proof_only(
+    station.next_frame - frames >= old_set_began
+      and frames <= old_longest_wait + longest_wait(station)
+  )
+}
+
 // Two nodes that each work out their own slot never transmit over each other.
 pub fn collide(edit a: End, a_id: NodeId, edit b: End, b_id: NodeId, frame: Frame) -> Bool {
   proved require a.schedule.is_same_network(b.schedule), a_id != b_id

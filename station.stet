@@ -22,6 +22,11 @@ pub type Station {
         == min(@schedule.rotation().waited(rank, @next_frame), @next_frame - @changed_at)
   }
 
+  // No wait spans two changes: when the set changes, every wait began after the last change.
+  claim every method {
+    @changed_at == old @changed_at or every since in @waiting_since { since > old @changed_at }
+  }
+
 pub data Wait { node: NodeId, frames: Int }
 
 pub data OutOfFrames {}
