@@ -1,29 +1,18 @@
 # Notes
 
 ## Open questions about the spec
-1. **The waiting bound and "depends only on the key, the frame number and the set" can't both hold
-   while the set keeps changing.** Take one slot, and two nodes at a time. If a node is to be served
-   every third frame whoever its partner is, one of those three frames has to be its own with every
-   partner, and four ids can't each have one. Ends that disagree would transmit over each other, so
-   agreement always holds, and the bound counts from the last registration or removal. One change
-   can nearly double a wait (rule 3), and changes that come less than a bound apart can each add as
-   much again. It takes no attacker: one node that keeps joining and leaving can starve a quarter of
-   the network. For the same reason, a contest goes by the time that a node would have waited if the
-   present set had been registered since frame 0. Should changes be announced ahead, in batches that
-   are at least a bound apart? Nothing makes the operator space them out today, as that would mean
-   refusing or delaying a registration, or the removal of a stolen node.
-2. **The collision rule alone breaks the waiting bound if there are more nodes than slots.** With
+1. **The collision rule alone breaks the waiting bound if there are more nodes than slots.** With
    six nodes and two slots, five may keep wanting the same slot while the sixth takes the other, and
    then one of the five waits four frames, where the bound is three. So a frame admits only as many
    nodes as it has slots, chosen by rotation from those that have waited longest, and the collision
    rule places those. Is that the "fair rotation" that was meant?
-3. **In the first round after frame 0, a tie can go to a higher id.** The nodes that haven't had a
+2. **In the first round after frame 0, a tie can go to a higher id.** The nodes that haven't had a
    slot all tie, and the rotation picks which of them are admitted. With ids 1 to 4 and two slots,
    frame 0 admits 1 and 3, so 3 gets a slot that 2 also wants. It lasts for nodes ÷ slots frames,
    rounded down, and nobody waits beyond the bound. Admitting the lowest ids first would leave the
    teams unsettled for many rounds, and we know no way to work out such a frame without replaying
    those before it. Is the exception acceptable?
-4. **Falling back "in the same order" undoes much of "hops unpredictably to eavesdroppers".** Over a
+3. **Falling back "in the same order" undoes much of "hops unpredictably to eavesdroppers".** Over a
    third of a full frame's nodes lose, and they take the free slots one after another, in an order
    that needs no key. With 256 slots, jamming the slot after the second last node's hits the last
    node in about 15% of frames, where chance is 0.4%. More slots don't help, and nor would falling
@@ -35,13 +24,14 @@
 1. No two nodes are given the same slot in a frame, and no node is given two.
 2. Nobody is given a slot that the frame doesn't have.
 3. While the registered set stays the same, no node goes more than nodes ÷ slots frames, rounded up,
-   without a slot. That's the set's bound. When a wait spans changes, each set adds less than its
-   own bound to it, and a set that stands for its whole bound ends it.
+   without a slot. That's the set's bound. Whatever an operator asks of a running station, no wait
+   spans more than one change, so none is over (old bound − 1) + (new bound − 1) frames.
 4. Two ends with the same key, slot count and registered set agree on every frame, whatever each
-   did before.
+   did before. Agreement comes before the bound.
 5. Of the nodes admitted to a frame that want the same slot, the one that has waited longest gets
-   it, and a tie goes to the lowest id. The others take the free slots in the same order. Just
-   after a change, the waits that count aren't yet the real ones (question 1).
+   it, and a tie goes to the lowest id. The others take the free slots in the same order. The
+   wait that counts is the one that all ends can work out, which just after a change isn't yet the
+   real one.
 6. Only registered nodes get slots, and no slot is idle while a node waits.
 7. Working out a frame never allocates or frees memory.
 
@@ -50,6 +40,8 @@
   less between turns, as "ties go to the lowest id" implies.
 - A station's change takes effect in its next frame. Until then, its assignment is still that of the
   frame that was run, and may name a node that has been removed.
+- Changes that cancel out between two frames still count as a change, so the set has to stand for
+  its bound again.
 - A node that's removed and registered again starts waiting from 0, as all nodes do at a new station.
 - An id that's repeated in the list given to a new schedule counts once.
 - Frame numbers don't wrap, as that would repeat the hops. `advance` fails at frame 2^63 - 1.

@@ -31,19 +31,22 @@ fn main() {
 ```
 
 **Every end has to make a registration or a removal between the same two frames.** Telling the nodes
-about it, and keeping their frame numbers in step, is up to you. demo/main.stet shows a change, and
-`stet build demo/main.stet -o tmp/demo` builds it.
+about it, and keeping their frame numbers in step, is up to you. **A station can refuse a change that
+a node's schedule would accept, so only pass on those that it accepts.** demo/main.stet shows a
+change, and `stet build demo/main.stet -o tmp/demo` builds it.
 
 | Call | What it does |
 |-|-|
 | `Schedule(key, slot_count, nodes)` | Holds what every end has to share. An id is a u64. |
-| `schedule.register(id)`, `remove(id)` | Changes the set, or fails if the id is already in it, or isn't. |
+| `schedule.register(id)`, `remove(id)` | Changes the set at any time, or fails with a `RosterError` if the id is already in it, or isn't. |
 | `schedule.assign(frame, edit assignment)` | Works out any frame. It panics if the assignment was made for another slot count. |
 | `schedule.owners_of(frame)` | The same, as a new list. |
 | `schedule.has_turn(id, frame)` | Says whether a node has a slot, with no hashing, so that it can sleep if not. |
 | `schedule.preferred_slot(id, frame)` | The slot that a node asks for. |
 | `assignment.owners`, `slot_of(id)` | Each slot's owner, or one node's slot. |
-| `Station(schedule, first_frame)` | Adds a frame counter and waiting times. It has `register` and `remove` too. After a restart, pass the frame that the nodes have reached, as the default is 0. |
+| `Station(schedule, first_frame)` | Adds a frame counter and waiting times. After a restart, pass the frame that the nodes have reached, as the default is 0. |
+| `station.register(id)`, `remove(id)` | As on a schedule, but a change that's otherwise valid fails with `TooSoon { frames_left }` if it comes too soon after the last. |
+| `station.frames_until_change()` | How many more frames must run first. It's 0 when a change would be accepted. |
 | `station.advance()` | Runs the next frame into `station.assignment`, and returns its number. |
 | `station.waiting_time(id)`, `waiting_times()` | Frames since a node's last slot, or since it was registered or the station was started, if that's later. |
 
@@ -77,14 +80,15 @@ two frames count as one change.
 | Changes | Longest wait, in frames without a slot | 1,000 nodes, 16 slots |
 |-|-|-|
 | None | bound − 1 | 62 |
-| At least a bound apart | (old bound − 1) + (new bound − 1) | 124 |
-| k of them during the wait | bound − 1 for each of the k + 1 sets | 62 × (k + 1) |
+| One during the wait | (old bound − 1) + (new bound − 1) | 124 |
 
-Such waits really occur. **So batch your changes, and let each new set stand for its bound.** The
-present set has stood for `station.next_frame - station.changed_at` frames. Closer changes can keep
-nodes out for as long as they go on: of those 1,000 nodes, one that joins and leaves in alternate
-frames can keep 248 others from ever having a slot. NOTES.md says why the spec's bound can't hold
-across changes.
+Such waits really occur. So that none spans a second change, **a station that has run a frame with
+its present set refuses changes until that set has stood for its bound.** There's no override, even
+for a removal. So keep your changes until `frames_until_change()` is 0, and make them together.
+
+A restarted station doesn't know when its set last changed. It accepts changes before its first
+frame, and then counts the set's bound from that frame. So a change that's made by restarting can add
+up to another bound − 1 frames to a wait.
 
 ## What's proved
 These hold for every key, slot count, set and frame.
@@ -93,7 +97,10 @@ These hold for every key, slot count, set and frame.
   two such nodes that each work out their own slot never collide, and a node that makes the same
   changes as its station, between the same frames, agrees with it on every frame.
 - While the set stays the same, a registered node has a slot in any run of frames that's as long as
-  the bound. A wait that spans changes is no longer than the table above says.
+  the bound. Whatever is asked of a running station, no wait spans more than one change, or is longer
+  than the table above says.
+- A station refuses a valid change exactly when its set has run a frame but not yet stood for its
+  bound, and then changes nothing. `frames_until_change` counts down the frames that are left.
 - Only registered nodes get slots, exactly when `has_turn` says so, and no slot is idle while a node
   waits.
 - A frame follows steps 1 to 4 exactly: the teams and their turns, what is hashed, who wins each
@@ -111,7 +118,7 @@ These hold for every key, slot count, set and frame.
 
 The proofs take std's `siphash` as it is. That the preferred slots can't be predicted rests on
 SipHash and on the key's secrecy, and nothing here checks it. Nor can the package tell whether your
-ends really have the same key, set and frame number, or whether you space out your changes.
+ends really have the same key, set and frame number.
 
 ## What's checked at run time
 An assignment's size, and the ranges of slot counts and frame numbers, are the caller's to get
@@ -122,7 +129,7 @@ right. A wrong one panics.
 - That the waits in the table are reached, so that its limits can't be lowered (station.tests).
 - That over all preferences each node gets each slot equally often, for four nodes in four slots.
 - That a frame's time stays in proportion to its slots, at a million slots (test/large.stet).
-- Which error a refused change gives. That it's refused, and changes nothing, is proved.
+- Which error a refused change gives, and the number in a `TooSoon`.
 
 In case a claim misstates a rule, frames are also compared with a plain model (model.tests), at up
 to 257 slots and up to the last frame that a station can run.

@@ -25,8 +25,8 @@ pub fn ends_agree(edit a: End, edit b: End, frame: Frame) {
 
 pub type Step = register(NodeId) | remove(NodeId) | advance
 
-// A node that's told of each of a station's steps, refused ones included, works out every frame as
-// the station does.
+// A node that's told of each change that a station accepts, and of no other, works out every frame
+// as the station does.
 pub fn keeps_in_step(edit station: Station, edit end: End, steps: [Step]) -> Bool {
   proved require station.schedule.is_same_network(end.schedule)
 
@@ -37,11 +37,11 @@ pub fn keeps_in_step(edit station: Station, edit end: End, steps: [Step]) -> Boo
 
     match step {
       :register(node) => {
-        station.register(node) catch _ {}
+        station.register(node) catch _ { continue }
         end.schedule.register(node) catch _ {}
       }
       :remove(node) => {
-        station.remove(node) catch _ {}
+        station.remove(node) catch _ { continue }
         end.schedule.remove(node) catch _ {}
       }
       :advance => {

@@ -29,6 +29,15 @@ pub type Station {
 
 pub data Wait { node: NodeId, frames: Int }
 
+// A change was refused, because the present set hasn't yet stood for its bound.
+pub data TooSoon { frames_left: Int }
+
+TooSoon is Shown {
+  fn text(self) -> Text {
+    "the set can't change for {@frames_left.with_noun("more frame", "more frames")}"
+  }
+}
+
 pub data OutOfFrames {}
 
 OutOfFrames is Shown {
@@ -86,9 +95,29 @@ pub fn Station.waiting_times(self) -> List<Wait> {
   })
 }
 
+// How many more frames must run before a node can be registered or removed. A change reshuffles the
+// turns, so a set that has run a frame has to stand for its bound, which gives every node a slot.
+pub fn Station.frames_until_change(self) -> Int {
+  claim result >= 0
+
+  // It's 0 if the set has run no frame, or has run enough to have had a slot for each node.
+  claim (result == 0)
+    == (@next_frame == @changed_at
+      or (@next_frame - @changed_at) * @schedule.slot_count >= @schedule.nodes.size)
+
+  stood = @next_frame - @changed_at
+  if stood == 0 { return 0 }
+  max(@schedule.nodes.size.ceil_div(@schedule.slot_count) - stood, 0)
+}
+
+fn Station.refuse_if_too_soon(self) fails TooSoon {
+  frames_left = @frames_until_change()
+  if frames_left > 0 { fail TooSoon { frames_left } }
+}
+
 // Registers a node from the next frame on. Its wait starts at 0.
-pub fn Station.register(edit self, node: NodeId) fails RosterError {
-  claim fails == (old @schedule.nodes).has(node)
+pub fn Station.register(edit self, node: NodeId) fails RosterError | TooSoon {
+  claim fails == ((old @schedule.nodes).has(node) or (old self).frames_until_change() > 0)
   claim if succeeds {
     @waiting_time(node) == 0 and @changed_at == @next_frame
   } else {
@@ -101,6 +130,8 @@ pub fn Station.register(edit self, node: NodeId) fails RosterError {
     other == node or @waiting_time(other) == (old self).waiting_time(other)
   }
 
+  if @schedule.rank_of(node) is not none { fail RosterError.already_registered(node) }
+  @refuse_if_too_soon()
   @schedule.register(node)
   rank = @schedule.rank_of(node) else never
   @waiting_since.insert(rank, @next_frame)
@@ -108,8 +139,8 @@ pub fn Station.register(edit self, node: NodeId) fails RosterError {
 }
 
 // Removes a node from the next frame on.
-pub fn Station.remove(edit self, node: NodeId) fails RosterError {
-  claim fails == not (old @schedule.nodes).has(node)
+pub fn Station.remove(edit self, node: NodeId) fails RosterError | TooSoon {
+  claim fails == (not (old @schedule.nodes).has(node) or (old self).frames_until_change() > 0)
   claim if succeeds {
     @waiting_time(node) is none and @changed_at == @next_frame
   } else {
@@ -123,6 +154,7 @@ pub fn Station.remove(edit self, node: NodeId) fails RosterError {
   }
 
   rank = @schedule.rank_of(node) else fail RosterError.not_registered(node)
+  @refuse_if_too_soon()
   @schedule.remove(node)
   _ = @waiting_since.remove(rank)
   @changed_at = @next_frame
@@ -140,6 +172,10 @@ pub fn Station.advance(edit self) -> Frame fails OutOfFrames {
   }
 
   claim identical(@schedule, old @schedule) and @changed_at == old @changed_at
+  claim if succeeds and (old self).frames_until_change() > 0 {
+    @frames_until_change() == (old self).frames_until_change() - 1
+  }
+
   claim if succeeds { @assignment.owners == @schedule.owners_of(result) }
   claim if succeeds {
     every node: NodeId {

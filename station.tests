@@ -2,6 +2,10 @@ import ./model { Model }
 
 const key = [u8(42); 16]
 
+fn run(edit station: Station, frames: Size) {
+  for _ in 0..frames { _ = station.advance() }
+}
+
 test "a station runs the model's frames, and counts the same waits" {
   slot_count = each(1..6)
   nodes = List.filled_by(each(0..14), n => u64(3 * n))
@@ -50,12 +54,12 @@ test "frame numbers don't wrap around" {
 
 test "a change takes effect in the next frame, and keeps the other nodes' waits" {
   var station = Station(Schedule(key, 1, [10, 20, 30]))
-  _ = station.advance()
+  run(edit station, 4)
   station.register(15)
   station.remove(10)
   expect station.assignment.owners == [10]
   expect station.waiting_times().map(wait => (wait.node, wait.frames))
-    == [(15, 0), (20, 1), (30, 1)]
+    == [(15, 0), (20, 2), (30, 1)]
 
   _ = station.advance()
   expect station.assignment.owners == [20]
@@ -69,11 +73,64 @@ test "a refused change doesn't count as one" {
   expect station.changed_at == 0
 }
 
+test "a set that has run a frame can't change until it has stood for its bound" {
+  var station = Station(Schedule(key, 2, [1, 2, 3, 4, 5]))
+  run(edit station, 1)
+  waits = station.waiting_times()
+  expect station.register(6) fails TooSoon { frames_left: 2 }
+  expect station.remove(5) fails TooSoon { frames_left: 2 }
+  expect station.frames_until_change() == 2
+  expect station.register(5) fails :already_registered(5)
+  expect station.remove(9) fails :not_registered(9)
+  expect station.schedule.nodes == [1, 2, 3, 4, 5] and station.waiting_times() == waits
+  run(edit station, 1)
+  expect station.frames_until_change() == 1
+  run(edit station, 1)
+  expect station.frames_until_change() == 0
+
+  // Changes between the same two frames count as one, and it's the new set's bound that applies.
+  station.register(6)
+  station.register(7)
+  run(edit station, 1)
+  expect station.remove(1) fails TooSoon { frames_left: 3 }
+  run(edit station, 3)
+  expect station.remove(1) succeeds
+}
+
+test "a set that fits in one frame can change after every frame" {
+  var station = Station(Schedule(key, 4))
+  for node in 1..=5 {
+    station.register(u64(node))
+    run(edit station, 1)
+  }
+
+  expect station.register(6) fails TooSoon { frames_left: 1 }
+}
+
+test "a restarted station accepts changes before its first frame" {
+  var station = Station(Schedule(key, 2, [1, 2, 3, 4, 5]), first_frame: 1000)
+  station.register(6)
+  run(edit station, 1)
+  expect station.register(7) fails TooSoon { frames_left: 2 }
+}
+
+test "a change that's undone before the next frame still counts as one" {
+  var station = Station(Schedule(key, 1, [1, 2, 3]))
+  run(edit station, 3)
+  station.remove(3)
+  station.register(3)
+  run(edit station, 1)
+  expect station.frames_until_change() == 2
+}
+
+expect "{TooSoon { frames_left: 1 }}" == "the set can't change for 1 more frame"
+expect "{TooSoon { frames_left: 2 }}" == "the set can't change for 2 more frames"
+
 test "once a set has stood for its bound, contests go by the waits that the station reports" {
   var station = Station(Schedule(key, 5, List.filled_by(13, n => u64(2 * n))), each(0..12))
-  for _ in 0..2 { _ = station.advance() }
+  run(edit station, 3)
   station.register(each(1, 13, 99))
-  for _ in 0..3 { _ = station.advance() }
+  run(edit station, 3)
   for _ in 0..20 {
     waits = Map.of(station.waiting_times(), wait => (wait.node, wait.frames))
     frame = station.advance()
@@ -89,7 +146,7 @@ test "once a set has stood for its bound, contests go by the waits that the stat
   }
 }
 
-// This is the first open question in NOTES.md.
+// Contests go by the wait that all ends can work out.
 test "just after a change, a newcomer can beat a node that has really waited longer" {
   // Nodes 5 and 30 will have the even frames, so run up to one in which they want the same slot.
   var station = Station(Schedule(key, 2, [10, 20, 30, 40]))
@@ -104,19 +161,6 @@ test "just after a change, a newcomer can beat a node that has really waited lon
   expect station.waiting_time(5) == 0 and station.waiting_time(30) == 1
   frame = station.advance()
   expect station.assignment.slot_of(5) == station.schedule.preferred_slot(30, frame)
-}
-
-// So is this.
-test "a change in every frame can keep a node out, and its waiting time shows that" {
-  var station = Station(Schedule(key, 1, [5]))
-  for frame in 0..20 {
-    rival: NodeId = if frame % 2 == 0 { 1 } else { 9 }
-    station.register(rival)
-    _ = station.advance()
-    station.remove(rival)
-  }
-
-  expect station.waiting_time(5) == 20
 }
 
 // Returns the longest wait that any node has had by the end of some more frames.
@@ -141,36 +185,16 @@ test "with 1,000 nodes and 16 slots, one change can stretch a wait from 62 frame
   expect longest_wait(edit station, 100) == 62
 }
 
-test "changes that come just inside the bound can each add another 62 frames" {
+test "a change that comes just inside the bound is refused, so it can't add another 62 frames" {
   var station = Station(Schedule(key, 16, List.filled_by(1000, n => u64(n))))
-  expect longest_wait(edit station, 100) == 62
-  for changes in 1..=5 {
-    station.remove(u64(changes - 1))
-    station.register(u64(changes + 999))
-    expect longest_wait(edit station, 62) == 62 * (changes + 1)
+  run(edit station, 100)
+  for changes in 0..5 {
+    station.remove(u64(changes))
+    station.register(u64(changes + 1000))
+    expect longest_wait(edit station, 62) == 124
+    expect station.remove(999) fails TooSoon { frames_left: 1 }
+    expect longest_wait(edit station, 1) == 62
   }
-}
-
-test "one node that joins and leaves in alternate frames keeps a quarter of the network out" {
-  var station = Station(Schedule(key, 16, List.filled_by(1000, n => u64(n))))
-  for frame in 0..1000 {
-    _ = station.advance()
-    if frame % 2 == 0 { station.remove(0) } else { station.register(0) }
-  }
-
-  expect station.waiting_times().count(wait => wait.frames == 1000) == 248
-}
-
-test "the same node does bounded harm if each set is left to stand for its bound" {
-  var station = Station(Schedule(key, 16, List.filled_by(1000, n => u64(n))))
-  for _ in 0..1000 {
-    expect longest_wait(edit station, 1) <= 124
-    if station.next_frame - station.changed_at >= station.schedule.nodes.size.ceil_div(16) {
-      if station.waiting_time(0) is none { station.register(0) } else { station.remove(0) }
-    }
-  }
-
-  expect station.changed_at == 15 * 63
 }
 
 fn toggle(edit station: Station, node: NodeId) {
@@ -179,31 +203,42 @@ fn toggle(edit station: Station, node: NodeId) {
 
 test "a node that tries to join or leave before every frame keeps nobody waiting over 124 frames" {
   var station = Station(Schedule(key, 16, List.filled_by(1000, n => u64(n + 1))))
-  for _ in 0..5000 {
-    toggle(edit station, 0) catch _ {}
+  var accepted = List<Frame>()
+  for frame in 0..5000 {
+    was_in = station.schedule.nodes.has(0)
+    toggle(edit station, 0) catch TooSoon(_) {}
+    if station.schedule.nodes.has(0) != was_in { accepted.push(frame) }
     expect longest_wait(edit station, 1) <= 124
   }
+
+  expect accepted == List.filled_by(80, n => 63 * n)
 }
 
 type FewSlots = Int where 1 <= it <= 4
 type SmallId = u8 where it < 12  // With few ids, steps often name the same node.
 type Step = toggle(SmallId) | run(SmallId)
 
-test "through any changes, the waits are the real ones, and each set adds less than its bound" (
+test "whatever is asked, the waits are the real ones, and none spans more than one change" (
   slot_count: FewSlots,
   steps: List<Step>,
 ) {
   var station = Station(Schedule(key, slot_count)), waits = Map<NodeId, Int>(), quiet_frames = 0
 
-  // For each node, the sum of bound - 1 over the sets that its present wait has had frames in.
-  var allowed = Map<NodeId, Int>()
+  // For each node, the bound of each set that its present wait has had frames in.
+  var bounds = Map<NodeId, List<Int>>()
   for step in steps {
+    bound = waits.size.ceil_div(slot_count)
+    frames_left = if 0 < quiet_frames < bound { bound - quiet_frames } else { 0 }
+    expect station.frames_until_change() == frames_left
     match step {
+      :toggle(node) if frames_left > 0 => {
+        expect toggle(edit station, node) fails TooSoon { frames_left }
+      }
       :toggle(node) => {
         quiet_frames = 0
         if waits.swap_remove(node) is none {
           waits[node] = 0
-          allowed[node] = 0
+          bounds[node] = []
           station.register(node)
         } else {
           station.remove(node)
@@ -214,13 +249,12 @@ test "through any changes, the waits are the real ones, and each set adds less t
         quiet_frames += 1
         owners = Schedule(key, slot_count, waits.keys()).owners_of(frame)
         expect station.assignment.owners == owners
-        bound = station.schedule.nodes.size.ceil_div(slot_count)
         for node, edit wait in waits {
           wait = if owners.has(node) { 0 } else { wait + 1 }
-          if wait <= 1 { allowed[node] = 0 }
-          if wait == 1 or quiet_frames == 1 { allowed[node] += bound - 1 }
+          if wait <= 1 { bounds[node] = [] }
+          if wait == 1 or quiet_frames == 1 { bounds[node].push(bound) }
           expect min(wait, quiet_frames) < bound
-          expect wait <= allowed[node]
+          expect bounds[node].size <= 2 and wait <= bounds[node].sum(each => each - 1)
         }
       }
     }

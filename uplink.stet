@@ -21,4 +21,5 @@ pub type RosterError = schedule.RosterError
 pub type Schedule = schedule.Schedule
 pub type SlotCount = rotation.SlotCount
 pub type Station = station.Station
+pub type TooSoon = station.TooSoon
 pub type Wait = station.Wait

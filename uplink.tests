@@ -21,6 +21,15 @@ test "a node can't be registered or removed twice" {
   expect schedule.nodes.is_empty()
 }
 
+test "a schedule on its own accepts a change after any frame" {
+  var schedule = Schedule(key, 1, [1, 2, 3]), assignment = Assignment(1)
+  for frame in 0..3 {
+    schedule.assign(frame, edit assignment)
+    expect schedule.register(u64(frame + 4)) succeeds
+    expect schedule.remove(u64(frame + 1)) succeeds
+  }
+}
+
 expect "{RosterError.already_registered(7)}" == "node 7 is already registered"
 expect "{RosterError.not_registered(7)}" == "node 7 isn't registered"
 
