@@ -1,18 +1,7 @@
 # Notes
 
 ## Open questions about the spec
-1. **The collision rule alone breaks the waiting bound if there are more nodes than slots.** With
-   six nodes and two slots, five may keep wanting the same slot while the sixth takes the other, and
-   then one of the five waits four frames, where the bound is three. So a frame admits only as many
-   nodes as it has slots, chosen by rotation from those that have waited longest, and the collision
-   rule places those. Is that the "fair rotation" that was meant?
-2. **In the first round after frame 0, a tie can go to a higher id.** The nodes that haven't had a
-   slot all tie, and the rotation picks which of them are admitted. With ids 1 to 4 and two slots,
-   frame 0 admits 1 and 3, so 3 gets a slot that 2 also wants. It lasts for nodes ÷ slots frames,
-   rounded down, and nobody waits beyond the bound. Admitting the lowest ids first would leave the
-   teams unsettled for many rounds, and we know no way to work out such a frame without replaying
-   those before it. Is the exception acceptable?
-3. **Falling back "in the same order" undoes much of "hops unpredictably to eavesdroppers".** Over a
+1. **Falling back "in the same order" undoes much of "hops unpredictably to eavesdroppers".** Over a
    third of a full frame's nodes lose, and they take the free slots one after another, in an order
    that needs no key. With 256 slots, jamming the slot after the second last node's hits the last
    node in about 15% of frames, where chance is 0.4%. More slots don't help, and nor would falling
@@ -36,6 +25,10 @@
 7. Working out a frame never allocates or frees memory.
 
 ## Other rules
+- The spec's "fair rotation" is that a frame admits only as many nodes as it has slots, from those
+  that have waited longest. Contests are then settled among those.
+- In the first nodes ÷ slots frames from frame 0, rounded down, a tie for a turn can go to a higher
+  id. With ids 1 to 4 and two slots, frame 0 admits 1 and 3.
 - If the nodes outnumber the slots and don't divide evenly among them, the lower ids wait one frame
   less between turns, as "ties go to the lowest id" implies.
 - A station's change takes effect in its next frame. Until then, its assignment is still that of the

@@ -140,7 +140,6 @@ test "of two nodes that have waited equally, the lower id wins" {
   expect schedule.owners_of(frame)[schedule.preferred_slot(10, frame)] == 10
 }
 
-// This is an open question in NOTES.md.
 test "in the first round, a tie can go to a higher id, because the lower one has no turn" {
   schedule = Schedule(key, 2, [1, 2, 3, 4])
   expect schedule.preferred_slot(2, 0) == 0 and schedule.preferred_slot(3, 0) == 0
