@@ -169,6 +169,57 @@ test "with no key, a listener can often guess that a node comes just after the o
   expect right_guesses == 135
 }
 
+fn numbered_network(slot_count: SlotCount, node_count: Size) -> Schedule {
+  Schedule([42; 16], slot_count, List.filled_by(node_count, n => u64(n + 1)))
+}
+
+test "the slots of the nodes before it say nothing about the last node's" {
+  // All are in every frame, so nodes 254 to 256 are the last three to choose.
+  schedule = numbered_network(slot_count: 256, node_count: 256)
+  var assignment = Assignment(256), gaps = List.filled(256, 0), gap_changes = List.filled(256, 0)
+  for frame in 0..20_000 {
+    schedule.assign(frame, edit assignment)
+    a = assignment.slot_of(254) else panic("no slot")
+    b = assignment.slot_of(255) else panic("no slot")
+    c = assignment.slot_of(256) else panic("no slot")
+    gaps[(c - b).floor_mod(256)] += 1
+    gap_changes[(c - 2 * b + a).floor_mod(256)] += 1
+  }
+
+  // Chance would give about 78 of each.
+  expect (gaps.max() else 0) <= 150
+  expect (gap_changes.max() else 0) <= 150
+}
+
+// How often each way of placing the nodes comes up, in as many frames as `frame_at` is asked for.
+fn count_placings(frames: Size, frame_at: fn(Size) -> List<NodeId?>) -> List<Int> {
+  var times = Map<List<NodeId?>, Int>()
+  for n in 0..frames { times.increment(frame_at(n)) }
+  times.values()
+}
+
+test "each of the 60 ways to place three nodes in five slots comes up about as often" {
+  schedule = numbered_network(slot_count: 5, node_count: 3)
+  counts = count_placings(60_000, frame => schedule.owners_of(frame))
+  expect counts.size == 60 and counts.all(count => 850 <= count <= 1150)
+}
+
+test "so does each of the 24 ways to fill four slots" {
+  schedule = numbered_network(slot_count: 4, node_count: 4)
+  counts = count_placings(24_000, frame => schedule.owners_of(frame))
+  expect counts.size == 24 and counts.all(count => 850 <= count <= 1150)
+}
+
+test "in each of those frames, a slot that anyone prefers goes to the lowest id that does" {
+  schedule = numbered_network(slot_count: 4, node_count: 4)
+  for frame in 0..24_000 {
+    for slot, owner in schedule.owners_of(frame) {
+      lowest = schedule.nodes.first_where(node => schedule.preferred_slot(node, frame) == slot)
+      if lowest is some(node) { expect owner == node }
+    }
+  }
+}
+
 // With few ids, steps often name the same node.
 type SmallId = u8 where it < 12
 type Change = register(SmallId) | remove(SmallId)
