@@ -220,6 +220,27 @@ test "in each of those frames, a slot that anyone prefers goes to the lowest id 
   }
 }
 
+type FewestSlots = Int where 1 <= it <= 4
+
+// A listener knows the set and the frame number, so only the key is left to vary.
+test "over keys, every way of placing any frame's nodes is equally likely" (
+  first_key: Key,
+  slot_count: FewestSlots,
+  nodes: List<NodeId>,
+  frame: Frame,
+) {
+  var ways = 1
+  for placed in 0..min(Set.of(nodes).size, slot_count) { ways *= slot_count - placed }
+  counts = count_placings(1000 * ways, n => {
+    var nth_key = first_key
+    nth_key.store_le64(0, u64(n))
+    Schedule(nth_key, slot_count, nodes).owners_of(frame)
+  })
+
+  // That's over six standard deviations each way.
+  expect counts.size == ways and counts.all(count => 800 <= count <= 1200)
+}
+
 // With few ids, steps often name the same node.
 type SmallId = u8 where it < 12
 type Change = register(SmallId) | remove(SmallId)
