@@ -1,13 +1,7 @@
 # Notes
 
 ## Open questions about the spec
-1. **Falling back "in the same order" undoes much of "hops unpredictably to eavesdroppers".** Over a
-   third of a full frame's nodes lose, and they take the free slots one after another, in an order
-   that needs no key. With 256 slots, jamming the slot after the second last node's hits the last
-   node in about 15% of frames, where chance is 0.4%. More slots don't help, and nor would falling
-   back from slot 0. If the losers took the free slots in a keyed shuffle, it would be down to
-   chance, but their order would no longer show in their slots, and every end would have to be
-   updated at once. Which matters more? Today the order is kept.
+None.
 
 ## Rules that must always hold
 1. No two nodes are given the same slot in a frame, and no node is given two.
@@ -18,11 +12,13 @@
 4. Two ends with the same key, slot count and registered set agree on every frame, whatever each
    did before. Agreement comes before the bound.
 5. Of the nodes admitted to a frame that want the same slot, the one that has waited longest gets
-   it, and a tie goes to the lowest id. The others take the free slots in the same order. The
-   wait that counts is the one that all ends can work out, which just after a change isn't yet the
-   real one.
+   it, and a tie goes to the lowest id. The others choose free slots in the same order, which is
+   an order of choosing and not of slots. The wait that counts is the one that all ends can work
+   out, which just after a change isn't yet the real one.
 6. Only registered nodes get slots, and no slot is idle while a node waits.
-7. Working out a frame never allocates or frees memory.
+7. Working out a frame never allocates or frees memory, and takes time in proportion to its slots.
+8. To someone without the key, every way of placing a frame's nodes in its slots is equally likely,
+   as far as the hash is random.
 
 ## Other rules
 - The spec's "fair rotation" is that a frame admits only as many nodes as it has slots, from those

@@ -58,16 +58,30 @@ change, and `stet build demo/main.stet -o tmp/demo` builds it.
 3. **Contests.** The nodes are ordered by longest wait, and then lowest id. A slot goes to the first
    that wants it. So that all ends agree, the wait that's used here is the one that a node would
    have if the present set had been registered since frame 0.
-4. **Fallback.** The others, in the same order, take the free slots going up from the first node's
-   slot, and wrapping around.
+4. **Free slots.** A list starts as 0, 1, 2 and so on, up to the last slot. Whenever a slot is taken
+   out of it, the list's last item moves into the gap, and no other item moves. The winners take
+   their slots out first, in the order of step 3.
+5. **Fallback.** Then each loser, in the order of step 3, takes out the slot at position d mod the
+   list's present length, counting from 0. Here d is SipHash-2-4 of 17 bytes: the 16 of step 2, and
+   then a byte whose value is 1.
 
-The key hides which slot a node prefers, but not which frames it will be in, or the order of step 3.
-**So a listener with no key can often guess a loser's slot from the one before it.** In a full frame
-of 256 slots or more, the last node in that order comes just after the second last about 15% of the
-time. Don't count on the hops against a jammer that can tell who is transmitting.
+Both hashes use the same key, and each is an unsigned 64-bit number.
 
-A frame takes about 35 ns a slot on a server's core, as measured by bench/main.stet: 9 µs for 256
-slots and 10,000 nodes, and 50 ms for a million slots and ten million nodes. A registration or a
+For example, take a key of 16 bytes of 42, five slots, nodes 1 to 4 and frame 6. Nodes 1, 2 and 3
+want slot 4, and node 4 wants slot 1.
+
+| Node | d | Position | Slot | The list afterward |
+|-|-|-|-|-|
+| 1 | It wins | 4 | 4 | 0, 1, 2, 3 |
+| 4 | It wins | 1 | 1 | 0, 3, 2 |
+| 2 | 0x58aa3da3ea054f5b | 0 | 0 | 2, 3 |
+| 3 | 0xc3bfc084fbb154ef | 1 | 3 | 2 |
+
+No step favors any slot, so to a listener with no key, every way of placing a frame's nodes is
+equally likely, as far as the hash is random. The key doesn't hide which frames a node will be in.
+
+A frame takes about 45 ns a slot on a server's core, as measured by bench/main.stet: 11 µs for 256
+slots and 10,000 nodes, and 85 ms for a million slots and ten million nodes. A registration or a
 removal takes time in proportion to the number of nodes, so pass a large set to `Schedule` at once: a
 million nodes take 50 ms that way, and three minutes one by one. `slot_of` searches the slots, so to
 read a whole frame, use `owners`.
@@ -103,8 +117,9 @@ These hold for every key, slot count, set and frame.
   bound, and then changes nothing. `frames_until_change` counts down the frames that are left.
 - Only registered nodes get slots, exactly when `has_turn` says so, and no slot is idle while a node
   waits.
-- A frame follows steps 1 to 4 exactly: the teams and their turns, what is hashed, who wins each
-  contest, and which free slot each loser takes.
+- A frame follows steps 1 to 5 exactly: the teams and their turns, what is hashed, who wins each
+  contest, and which free slot each loser takes. The list that a loser draws from has each free slot
+  once, and no other.
 - A station's waiting times count the frames that each node has really missed, across changes too.
   A restart sets them to 0.
 - By step 3's wait, no node that's left out has waited longer than one that's admitted. A tie for a
@@ -116,7 +131,7 @@ These hold for every key, slot count, set and frame.
   that in this package's native build, but not again in your program, or for JavaScript.
 - Every call ends, and none panics unless memory runs out or a check below fails.
 
-The proofs take std's `siphash` as it is. That the preferred slots can't be predicted rests on
+The proofs take std's `siphash` as it is. That the slots can't be predicted rests on
 SipHash and on the key's secrecy, and nothing here checks it. Nor can the package tell whether your
 ends really have the same key, set and frame number.
 
@@ -127,7 +142,9 @@ right. A wrong one panics.
 ## What's only tested
 - That the hash is standard SipHash-2-4, by one of its test vectors.
 - That the waits in the table are reached, so that its limits can't be lowered (station.tests).
-- That over all preferences each node gets each slot equally often, for four nodes in four slots.
+- That every way of placing a frame's nodes is equally likely. That's counted exactly over all
+  preferences and draws, for three networks of up to five slots. With the real hash, it's sampled
+  over frames and over keys at such sizes, and for the gaps between the last three of 256 nodes.
 - That a frame's time stays in proportion to its slots, at a million slots (test/large.stet).
 - Which error a refused change gives, and the number in a `TooSoon`.
 

@@ -43,6 +43,13 @@ pub fn FreeSlots.find(self, slot: Size) -> Size? {
   if at < @size { at } else { none }
 }
 
+// How many steps ahead a loop asks for the memory that it will need. Without that, a frame of a
+// million slots takes up to twice as long.
+pub const lookahead = 16
+
+// Hints that a slot, or a position, will be needed soon.
+pub fn FreeSlots.prefetch(self, at: Size) { @partners.prefetch(at) }
+
 // Takes the slot at a position, and returns it.
 pub fn FreeSlots.swap_remove(edit self, at: Size) -> Size {
   require at < @size
@@ -75,6 +82,7 @@ pub fn FreeSlots.refill(edit self) {
         == if max(other, (old @partners)[other]) < slot { other } else { (old @partners)[other] }
     }
 
+    if @partners.get(slot + lookahead) is some(coming) { @partners.prefetch(coming) }
     partner = @partners[slot]
     @partners[partner] = partner
     @partners[slot] = slot

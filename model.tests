@@ -1,4 +1,4 @@
-// A slow, plain version of the allocator, written from SPEC.md and NOTES.md. It replays frames one
+// A slow, plain version of the allocator, written from SPEC.md and README.md. It replays frames one
 // by one and counts the waits as it goes. It calls nothing of the package's.
 
 import siphash
@@ -36,16 +36,24 @@ fn Model.wanted(self, node: u64) -> Int {
   Int(siphash.siphash(@key, message) % u64(@slots))
 }
 
+fn Model.drawn(self, node: u64, choices: Int) -> Int {
+  message = concat([u64(@frame).le_bytes(), node.le_bytes(), [u8(1)]])
+  Int(siphash.siphash(@key, message) % u64(choices))
+}
+
 // Returns the owners of the next frame's slots.
 pub fn Model.step(edit self) -> List<u64?> {
   admitted = @teams.map(team => team[@frame % team.size]).sorted_by(node => (-@waits[node], node))
   wishes = admitted.map(node => @wanted(node))
   var owners = List.filled_by(@slots, slot => wishes.find(slot).map(at => admitted[at]))
 
+  var free = List.filled_by(@slots, slot => slot)
+  for winner in admitted.filter(node => owners.has(node)) {
+    free.swap_remove(free.find(@wanted(winner)) else panic("won twice"))
+  }
+
   for loser in admitted.filter(node => not owners.has(node)) {
-    var slot = @wanted(admitted[0])
-    while owners[slot] is not none { slot = (slot + 1) % @slots }
-    owners[slot] = loser
+    owners[free.swap_remove(@drawn(loser, free.size))] = loser
   }
 
   for node in @waits.keys() {

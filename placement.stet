@@ -1,9 +1,31 @@
 // Settles who gets which slot, once a frame's nodes have been put in order of precedence.
 
+part proofs/placement
+
+import ./free_slots { FreeSlots, lookahead, swap_removed }
+
 pub type NodeId = u64
 
 // A node, and the slot that it prefers.
 pub data Bid { node: NodeId, slot: Size }
+
+// A node, and the position that it has drawn in the list of free slots.
+data Loser { node: NodeId, position: Size }
+
+// Room for `place` to work in.
+pub type Workspace { free: FreeSlots, losers: List<Loser> }
+  claim @losers.size == @free.slot_count()
+
+pub fn Workspace.new(slot_count: Size) -> Workspace {
+  claim result.slot_count() == slot_count
+
+  Workspace {
+    free: FreeSlots(slot_count),
+    losers: List.filled(slot_count, Loser { node: 0, position: 0 }),
+  }
+}
+
+pub spec fn Workspace.slot_count(self) -> Int { @losers.size }
 
 pub spec fn has_no_repeats(owners: [NodeId?]) -> Bool {
   every slot in 0..owners.size {
@@ -18,43 +40,71 @@ pub spec fn wins(bids: [Bid], at: Int) -> Bool {
   every earlier in 0..at { bids[earlier].slot != bids[at].slot }
 }
 
-// Whether `slot` is reached before `other`, going up from `start` and wrapping around.
-pub spec fn is_nearer(start: Int, slot: Int, other: Int) -> Bool {
-  if (slot >= start) == (other >= start) { slot < other } else { slot >= start }
+// A frame that's partly placed, with its free slots as a plain list.
+spec data Seating { owners: List<NodeId?>, free: List<Int>, losers: List<NodeId> }
+
+// Gives a node the slot at some position in the list.
+spec fn Seating.give(self, at: Int, node: NodeId) -> Seating {
+  require 0 <= at < @free.size, 0 <= @free[at] < @owners.size
+
+  Seating { ..self, owners: @owners.with_item_at(@free[at], node), free: swap_removed(@free, at) }
 }
 
-// Whether a slot isn't free when the bid at `at` falls back: it went to a bid that preferred it, or
-// to an earlier one.
-pub spec fn is_taken(bids: [Bid], at: Int, owners: [NodeId?], slot: Int) -> Bool {
-  require 0 <= slot < owners.size
+// Each bid in turn takes the slot that it prefers, or loses if that has gone.
+spec fn after_contests(bids: [Bid], slot_count: Size) -> Seating {
+  claim result.owners.size == slot_count
+  claim every slot in result.free { 0 <= slot < slot_count }
+  claim result.free.size - result.losers.size == slot_count - bids.size
 
-  any i, rival in bids {
-    owners[slot] == rival.node and (rival.slot == slot or i < at)
+  bid = bids.last() else {
+    all = range_list(0, slot_count)
+    return Seating { owners: all.map(_ => none), free: all, losers: [] }
+  }
+
+  before = after_contests(bids[..bids.size - 1], slot_count)
+  if before.free.find(bid.slot) is some(at) {
+    before.give(at, bid.node)
+  } else {
+    Seating { ..before, losers: before.losers + [bid.node] }
   }
 }
 
-// Whether every slot on the way from the first bid's to this bid's own was taken.
-pub spec fn skips_no_free_slot(bids: [Bid], at: Int, owners: [NodeId?]) -> Bool {
-  require 0 <= at < bids.size
+// Each of the first `turns` losers in turn takes the free slot that it draws.
+spec fn after_draws(start: Seating, turns: Int, draw: fn(NodeId) -> u64) -> Seating {
+  require 0 <= turns <= start.losers.size <= start.free.size
+  require every slot in start.free { 0 <= slot < start.owners.size }
 
-  every slot, owner in owners {
-    every passed in 0..owners.size {
-      if owner == bids[at].node and is_nearer(bids[0].slot, passed, slot) {
-        is_taken(bids, at, owners, passed)
-      }
-    }
-  }
+  claim result.owners.size == start.owners.size and result.free.size == start.free.size - turns
+  claim every slot in result.free { 0 <= slot < start.owners.size }
+
+  if turns == 0 { return start }
+  before = after_draws(start, turns - 1, draw)
+  loser = start.losers[turns - 1]
+  before.give(draw(loser) % before.free.size, loser)
 }
 
-// Gives each slot to the first bid for it. The other bids then take the free slots in turn, going
-// up from the first bid's slot and wrapping around. Starting there, and not at slot 0, makes every
-// slot equally likely for every node. But the losers land close to one another, so one's slot gives
-// away much of the next one's (see the open questions in NOTES.md).
-pub fn place(bids: [Bid], edit owners: [NodeId?]) {
+// The owners that the rule gives.
+pub spec fn placed(bids: [Bid], slot_count: Size, draw: fn(NodeId) -> u64) -> [NodeId?] {
+  require bids.size <= slot_count
+
+  start = after_contests(bids, slot_count)
+  after_draws(start, start.losers.size, draw).owners
+}
+
+// Gives each slot to the first bid for it. The other bids then choose in turn, and each takes the
+// free slot that `draw` picks for its node. If the preferences and the draws are random, no slot is
+// favored at any step, so every way of placing the nodes is equally likely.
+pub fn place(
+  bids: [Bid],
+  draw: fn(NodeId) -> u64,
+  edit owners: [NodeId?],
+  edit workspace: Workspace,
+) {
   require bids.size <= owners.size
+  proved require workspace.slot_count() == owners.size
   proved require bids.all_distinct(bid => bid.node), every bid in bids { bid.slot < owners.size }
-  proved require every owner in owners { owner is none }
 
+  claim owners == placed(bids, owners.size, draw)
   claim has_no_repeats(owners)
   claim every bid in bids { owners.has(bid.node) }
   claim every owner in owners {
@@ -65,105 +115,56 @@ pub fn place(bids: [Bid], edit owners: [NodeId?]) {
     if wins(bids, at) { owners[bid.slot] == bid.node }
   }
 
-  claim every at, bid in bids {
-    owners[bid.slot] == bid.node or skips_no_free_slot(bids, at, owners)
-  }
-
   claim if bids.size == owners.size { not owners.has(none) }
+  claim workspace.slot_count() == owners.size
 
-  // Going backward, an earlier bid overwrites a later one, so there's no branch to mispredict.
-  for at, bid in reverse bids {
-    invariant every slot, owner in owners {
-      owner is none or any b in bids[at..] { owner == b.node and b.slot == slot }
+  edit free = workspace.free
+  free.refill()
+  owners.fill(none)
+  var loser_count = 0
+  for done, bid in bids {
+    invariant free.slot_count() == workspace.losers.size == owners.size and loser_count <= done
+    invariant owners == after_contests(bids[..done], owners.size).owners
+    invariant free.items() == after_contests(bids[..done], owners.size).free
+    invariant loser_count == after_contests(bids[..done], owners.size).losers.size
+    invariant every turn, node in after_contests(bids[..done], owners.size).losers {
+      workspace.losers[turn].node == node
     }
 
-    invariant every i in at..bids.size {
-      if wins(bids, i) { owners[bids[i].slot] == bids[i].node }
+    if bids.get(done + lookahead) is some(coming) {
+      free.prefetch(coming.slot)
+      owners.prefetch(coming.slot)
     }
 
-    owners[bid.slot] = bid.node
+    if free.find(bid.slot) is some(at) {
+      owners[free.swap_remove(at)] = bid.node
+    } else {
+      workspace.losers[loser_count].node = bid.node
+      loser_count += 1
+    }
   }
 
-  var cursor = (bids.first() else return).slot
-  for at, bid in bids {
-    invariant has_no_repeats(owners)
-
-    // The bids so far have a slot each.
-    invariant every i in 0..at { owners.has(bids[i].node) }
-
-    // No winner has been displaced.
-    invariant every i in 0..bids.size {
-      if wins(bids, i) { owners[bids[i].slot] == bids[i].node }
+  // The draws have their own loop so that the next one can look ahead. In a single loop, a frame of
+  // a million slots takes nearly twice as long.
+  spec start = after_contests(bids, owners.size)
+  edit losers = workspace.losers[..loser_count]
+  for turn, edit loser in losers {
+    invariant every i, other in losers {
+      other.node == start.losers[i]
+        and (i >= turn or other.position == draw(other.node) % (free.size - i))
     }
 
-    // A bid that's still to come has its preferred slot, or none.
-    invariant every i in at..bids.size {
-      every slot, owner in owners {
-        if owner == bids[i].node { slot == bids[i].slot }
-      }
-    }
-
-    // The cursor has left no free slot behind it, so searching on from there is the same as
-    // searching from the start.
-    invariant every slot, owner in owners {
-      if is_nearer(bids[0].slot, slot, cursor) { owner is not none }
-    }
-
-    // What a loser passes over was won, or went to an earlier loser.
-    invariant every slot, owner in owners { owner is none or is_taken(bids, at, owners, slot) }
-    invariant every i in 0..at {
-      owners[bids[i].slot] == bids[i].node or skips_no_free_slot(bids, i, owners)
-    }
-
-    if owners[bid.slot] == bid.node { continue }
-    proof a_slot_is_free(bids, owners, at)
-    cursor = next_free_slot(owners, cursor)
-    owners[cursor] = bid.node
+    loser.position = Int(draw(loser.node) % u64(free.size - turn))
   }
 
-  proof pigeonhole(bids, bid => some(bid.node), owners)
-}
+  for turn, loser in losers {
+    invariant free.slot_count() == owners.size
+    invariant owners == after_draws(start, turn, draw).owners
+    invariant free.items() == after_draws(start, turn, draw).free
 
-// What `place` does to an idle frame, as a value that claims can name.
-pub fn placed(bids: [Bid], slot_count: Size) -> List<NodeId?> {
-  require bids.size <= slot_count
-  proved require bids.all_distinct(bid => bid.node), every bid in bids { bid.slot < slot_count }
-
-  var owners = List<NodeId?>.filled(slot_count, none)
-  place(bids, edit owners)
-  owners
-}
-
-fn next_free_slot(owners: [NodeId?], from: Size) -> Size {
-  require from < owners.size
-  proved require owners.has(none)
-  claim result < owners.size and owners[result] is none
-  claim every slot, owner in owners {
-    if is_nearer(from, slot, result) { owner is not none }
+    if losers.get(turn + lookahead) is some(coming) { free.prefetch(coming.position) }
+    owners[free.swap_remove(loser.position)] = loser.node
   }
 
-  for slot in from..owners.size {
-    if owners[slot] is none { return slot }
-  }
-
-  for slot in 0..from {
-    if owners[slot] is none { return slot }
-  }
-
-  never
-}
-
-// While a bid has no slot, the others are too few to fill the frame.
-proof fn a_slot_is_free(bids: [Bid], owners: [NodeId?], unplaced: Int) {
-  require 0 <= unplaced < bids.size <= owners.size, not owners.has(bids[unplaced].node)
-  require has_no_repeats(owners)
-  require every owner in owners {
-    owner is none or any bid in bids { owner == bid.node }
-  }
-
-  claim owners.has(none)
-
-  if not owners.has(none) {
-    pigeonhole(owners, owner => owner, bids.map(bid => some(bid.node)))
-  }
+  proof draws_are_sound(bids, owners.size, start.losers.size, draw)
 }

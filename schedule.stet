@@ -4,7 +4,7 @@
 part proofs/schedule
 
 import siphash
-import ./placement { Bid, NodeId }
+import ./placement { Bid, NodeId, Workspace }
 import ./rotation { Frame, Rotation, SlotCount }
 
 pub type Key = [u8; 16]
@@ -69,9 +69,12 @@ pub fn Schedule.remove(edit self, node: NodeId) fails RosterError {
 // Who transmits in one frame. Make it once, and reuse it for every frame.
 pub type Assignment {
   pub readonly owners: List<NodeId?>,  // The index is the slot, and an idle slot has none.
-  bids: List<Bid>,                     // Room to work in.
+
+  // Room to work in.
+  bids: List<Bid>,
+  workspace: Workspace,
 }
-  claim @bids.size == @owners.size
+  claim @bids.size == @workspace.slot_count() == @owners.size
   claim placement.has_no_repeats(@owners)
 
 pub fn Assignment.new(slot_count: SlotCount) -> Assignment {
@@ -80,6 +83,7 @@ pub fn Assignment.new(slot_count: SlotCount) -> Assignment {
   Assignment {
     owners: List<NodeId?>.filled(slot_count, none),
     bids: List.filled(slot_count, Bid { node: 0, slot: 0 }),
+    workspace: Workspace(slot_count),
   }
 }
 
@@ -102,6 +106,17 @@ pub fn Schedule.preferred_slot(self, node: NodeId, frame: Frame) -> Size {
   message.store_le64(0, u64(frame))
   message.store_le64(8, node)
   Int(siphash.siphash(@key, message) % u64(@slot_count))
+}
+
+// The number that picks a node's slot if it loses. The extra byte keeps this message apart from
+// every preference's, so that neither hash says anything about the other.
+fn Schedule.draw(self, node: NodeId, frame: Frame) -> u64 {
+  claim result == siphash.siphash(@key, u64(frame).le_bytes() + node.le_bytes() + [1])
+
+  var message = [u8(1); 17]
+  message.store_le64(0, u64(frame))
+  message.store_le64(8, node)
+  siphash.siphash(@key, message)
 }
 
 internal fn Schedule.rotation(self) -> Rotation {
@@ -133,33 +148,11 @@ pub spec fn Schedule.goes_before(self, node: NodeId, other: NodeId, frame: Frame
     or (@waited(node, frame) == @waited(other, frame) and node < other)
 }
 
-// Whether a node has a turn, and goes before all the others that do.
-pub spec fn Schedule.goes_first(self, node: NodeId, frame: Frame) -> Bool {
-  @has_turn(node, frame) and every other: NodeId {
-    if @has_turn(other, frame) { other == node or @goes_before(node, other, frame) }
-  }
-}
-
 // Whether the slot that `node` prefers went to it, or to a rival that has precedence over it.
 pub spec fn Schedule.is_fair_to(self, node: NodeId, frame: Frame, owners: [NodeId?]) -> Bool {
   slot = @preferred_slot(node, frame)
   winner = (owners.get(slot) else none) else return false
   @preferred_slot(winner, frame) == slot and (winner == node or @goes_before(winner, node, frame))
-}
-
-// Whether each loser has the first slot from `start` that was left for it. Every slot on the way
-// there went to a node that prefers it, or to one that goes before the loser.
-pub spec fn Schedule.falls_back_from(self, start: Int, frame: Frame, owners: [NodeId?]) -> Bool {
-  every slot, owner in owners {
-    if owner is some(loser) and @preferred_slot(loser, frame) != slot {
-      every passed, holder in owners {
-        if placement.is_nearer(start, passed, slot) {
-          holder is some(rival)
-            and (@preferred_slot(rival, frame) == passed or @goes_before(rival, loser, frame))
-        }
-      }
-    }
-  }
 }
 
 pub spec fn Schedule.has_same_settings(self, other: Schedule) -> Bool {
@@ -182,14 +175,9 @@ pub fn Schedule.assign(self, frame: Frame, edit assignment: Assignment) {
     if @has_turn(node, frame) { @is_fair_to(node, frame, assignment.owners) }
   }
 
-  // The losers take the free slots in order of precedence, going up from the first node's slot.
-  claim @nodes.is_empty() or any first in @nodes {
-    @goes_first(first, frame)
-      and @falls_back_from(@preferred_slot(first, frame), frame, assignment.owners)
-  }
-
-  // What `assignment` held before makes no difference.
-  claim assignment.owners == placement.placed(@bids(frame), @slot_count)
+  // The losers take the slots that they draw, in order of precedence. What `assignment` held before
+  // makes no difference.
+  claim assignment.owners == @placed(frame)
 
   // Nobody who is left out has waited longer than a node that has a slot.
   claim every served in @nodes {
@@ -216,16 +204,19 @@ pub fn Schedule.assign(self, frame: Frame, edit assignment: Assignment) {
   }
 
   prove bids == @bids(frame)
-  assignment.owners.fill(none)
-  placement.place(bids, edit assignment.owners)
+  placement.place(
+    bids,
+    node => @draw(node, frame),
+    edit assignment.owners,
+    edit assignment.workspace,
+  )
   proof contests_are_fair(self, frame, assignment.owners)
-  proof losers_fall_back_in_order(self, frame, assignment.owners)
   proof all_have_turns_if_there_is_room(self, frame)
 }
 
 // Returns the owner of each slot in a frame. Unlike `assign`, it allocates.
 pub fn Schedule.owners_of(self, frame: Frame) -> List<NodeId?> {
-  claim result == placement.placed(@bids(frame), @slot_count)
+  claim result == @placed(frame)
 
   var assignment = Assignment(@slot_count)
   @assign(frame, edit assignment)

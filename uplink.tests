@@ -42,6 +42,13 @@ test "the preferred slot is the hash of the frame and the id" {
     == 0x3f2a_cc7f_57c2_9bdb % 1000
 }
 
+// This is README.md's example, which was worked out by a separate program.
+test "the losers take the slots that they draw" {
+  schedule = Schedule([42; 16], 5, [1, 2, 3, 4])
+  expect schedule.nodes.map(node => schedule.preferred_slot(node, 6)) == [4, 4, 4, 1]
+  expect schedule.owners_of(6) == [2, 4, none, 3, 1]
+}
+
 test "a frame with no nodes is idle" { expect Schedule(key, 2).owners_of(5) == [none, none] }
 
 test "a lone node hops to its preferred slot, and another key sends it elsewhere" {
@@ -152,21 +159,6 @@ test "a longer wait beats a lower id" {
   frame = first_contest(schedule, 10, 30, start: 1, step: 2)
   slot = schedule.preferred_slot(10, frame)
   expect schedule.owners_of(frame)[slot] == 30 and schedule.owners_of(frame)[1 - slot] == 10
-}
-
-// This is an open question in NOTES.md.
-test "with no key, a listener can often guess that a node comes just after the one before it" {
-  // All are in every frame, so nodes 254 and 255 are the last two to fall back.
-  schedule = Schedule(key, 256, List.filled_by(256, n => u64(n)))
-  var assignment = Assignment(256), right_guesses = 0
-  for frame in 0..1000 {
-    schedule.assign(frame, edit assignment)
-    heard = assignment.slot_of(254) else panic("no slot")
-    if assignment.slot_of(255) == heard + 1 { right_guesses += 1 }
-  }
-
-  // Chance would give about 4.
-  expect right_guesses == 135
 }
 
 fn numbered_network(slot_count: SlotCount, node_count: Size) -> Schedule {

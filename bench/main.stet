@@ -42,6 +42,7 @@ fn measure(node_count: Size, slot_count: SlotCount) {
 fn main() {
   measure(100, 16)
   measure(10_000, 256)
+  measure(500, 65_536)
   measure(1_000_000, 65_536)
   measure(10_000_000, 1_000_000)
 }

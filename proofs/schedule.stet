@@ -16,6 +16,13 @@ spec fn Schedule.bids(self, frame: Frame) -> [Bid] {
   range_list(0, @rotation().lineup(frame).size()).map(place => @bid_at(place, frame))
 }
 
+// What the rule of placement makes of those bids.
+spec fn Schedule.placed(self, frame: Frame) -> [NodeId?] {
+  proof rotation.lineup_is_full(@rotation(), frame)
+
+  placement.placed(@bids(frame), @slot_count, node => @draw(node, frame))
+}
+
 proof fn lineup_is_whose_turn_it_is(schedule: Schedule, frame: Frame) {
   spec turns = schedule.rotation()
   spec lineup = turns.lineup(frame)
@@ -55,7 +62,8 @@ proof fn lineup_is_whose_turn_it_is(schedule: Schedule, frame: Frame) {
   }
 }
 
-proof fn first_bids_have_precedence(schedule: Schedule, frame: Frame) {
+// So the winners leave the list of free slots, and the losers draw from it, in order of precedence.
+pub proof fn first_bids_have_precedence(schedule: Schedule, frame: Frame) {
   spec bids = schedule.bids(frame)
 
   claim every later, loser in bids {
@@ -93,34 +101,6 @@ proof fn contests_are_fair(schedule: Schedule, frame: Frame, owners: [NodeId?]) 
     if bids.find_where(rival => rival.slot == bid.slot) is some(first) {
       prove first <= at and placement.wins(bids, first)
     }
-  }
-}
-
-proof fn losers_fall_back_in_order(schedule: Schedule, frame: Frame, owners: [NodeId?]) {
-  spec bids = schedule.bids(frame)
-
-  require owners.size == schedule.slot_count, placement.has_no_repeats(owners)
-  require every owner in owners {
-    owner is none or any bid in bids { owner == bid.node }
-  }
-
-  require every at, bid in bids {
-    owners[bid.slot] == bid.node or placement.skips_no_free_slot(bids, at, owners)
-  }
-
-  claim schedule.nodes.is_empty() or any first in schedule.nodes {
-    schedule.goes_first(first, frame)
-      and schedule.falls_back_from(schedule.preferred_slot(first, frame), frame, owners)
-  }
-
-  lineup_is_whose_turn_it_is(schedule, frame)
-  first_bids_have_precedence(schedule, frame)
-
-  // The node that the claim asks for is the one that made the first bid.
-  if bids.first() is some(first) {
-    prove schedule.nodes.has(first.node)
-    prove schedule.goes_first(first.node, frame)
-    prove schedule.falls_back_from(first.slot, frame, owners)
   }
 }
 

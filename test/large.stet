@@ -7,8 +7,8 @@ const slot_count = 1_000_000
 const node_count = 9_500_000
 const bound = 10
 
-// A frame takes as long as two or three hashes a slot. A fallback that began each search afresh
-// would give the same answers, and take thousands.
+// A frame takes as long as three or four hashes a slot. Searching the list of free slots for each
+// winner's would give the same answers, and take thousands.
 const most_hashes_per_slot = 100
 
 type Broken { rule: Text }
