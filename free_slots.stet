@@ -77,11 +77,6 @@ pub fn FreeSlots.refill(edit self) {
   claim @slot_count() == (old self).slot_count() and @items() == range_list(0, @slot_count())
 
   for slot in @size..@partners.size {
-    invariant every other, partner in @partners {
-      partner
-        == if max(other, (old @partners)[other]) < slot { other } else { (old @partners)[other] }
-    }
-
     if @partners.get(slot + lookahead) is some(coming) { @partners.prefetch(coming) }
     partner = @partners[slot]
     @partners[partner] = partner

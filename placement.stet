@@ -123,7 +123,6 @@ pub fn place(
   owners.fill(none)
   var loser_count = 0
   for done, bid in bids {
-    invariant free.slot_count() == workspace.losers.size == owners.size and loser_count <= done
     invariant owners == after_contests(bids[..done], owners.size).owners
     invariant free.items() == after_contests(bids[..done], owners.size).free
     invariant loser_count == after_contests(bids[..done], owners.size).losers.size

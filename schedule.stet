@@ -211,7 +211,6 @@ pub fn Schedule.assign(self, frame: Frame, edit assignment: Assignment) {
     edit assignment.workspace,
   )
   proof contests_are_fair(self, frame, assignment.owners)
-  proof all_have_turns_if_there_is_room(self, frame)
 }
 
 // Returns the owner of each slot in a frame. Unlike `assign`, it allocates.

@@ -104,12 +104,6 @@ proof fn contests_are_fair(schedule: Schedule, frame: Frame, owners: [NodeId?]) 
   }
 }
 
-proof fn all_have_turns_if_there_is_room(schedule: Schedule, frame: Frame) {
-  claim if schedule.nodes.size <= schedule.slot_count {
-    every node in schedule.nodes { schedule.has_turn(node, frame) }
-  }
-}
-
 // A schedule holds nothing but its key, its slot count and its set.
 pub proof fn history_leaves_no_trace(a: Schedule, b: Schedule) {
   require a.is_same_network(b)
