@@ -57,7 +57,8 @@ change, and `stet build demo/main.stet -o tmp/demo` builds it.
    number and then its id, as eight little-endian bytes each.
 3. **Contests.** The nodes are ordered by longest wait, and then lowest id. A slot goes to the first
    that wants it. So that all ends agree, the wait that's used here is the one that a node would
-   have if the present set had been registered since frame 0.
+   have if the present set had been registered since frame 0. For an admitted node, that's its
+   team's size − 1, or f if that's less.
 4. **Free slots.** A list starts as 0, 1, 2 and so on, up to the last slot. Whenever a slot is taken
    out of it, the list's last item moves into the gap, and no other item moves. The winners take
    their slots out first, in the order of step 3.
@@ -131,9 +132,9 @@ These hold for every key, slot count, set and frame.
   that in this package's native build, but not again in your program, or for JavaScript.
 - Every call ends, and none panics unless memory runs out or a check below fails.
 
-The proofs take std's `siphash` as it is. That the slots can't be predicted rests on
-SipHash and on the key's secrecy, and nothing here checks it. Nor can the package tell whether your
-ends really have the same key, set and frame number.
+The proofs take std's `siphash` as it is. That the slots can't be predicted rests on SipHash and on
+the key's secrecy, and isn't proved. Nor can the package tell whether your ends really have the same
+key, set and frame number.
 
 ## What's checked at run time
 An assignment's size, and the ranges of slot counts and frame numbers, are the caller's to get
