@@ -4,6 +4,7 @@
 part proofs/schedule
 
 import siphash
+import ./id_lists { ascends }
 import ./placement { Bid, NodeId, Workspace }
 import ./rotation { Frame, Rotation, SlotCount }
 
@@ -64,6 +65,34 @@ pub fn Schedule.remove(edit self, node: NodeId) fails RosterError {
 
   rank = @rank_of(node) else fail :not_registered(node)
   _ = @nodes.remove(rank)
+}
+
+// Returns the ids that would be flipped by registering some nodes and then removing some, one by
+// one. It fails as the first of those calls to fail would.
+internal fn Schedule.flips_for(self, register: [NodeId], remove: [NodeId]) -> List<NodeId>
+    fails RosterError {
+  var added = Set<NodeId>(), removed = Set<NodeId>()
+  for node in register {
+    if @rank_of(node) is not none or not added.add(node) { fail :already_registered(node) }
+  }
+
+  for node in remove {
+    is_in = @rank_of(node) is not none or added.has(node)
+    if not is_in or not removed.add(node) { fail :not_registered(node) }
+  }
+
+  id_lists.flip_all(register.sorted(), remove.sorted())
+}
+
+internal fn Schedule.flipped(self, flips: [NodeId]) -> Schedule {
+  proved require ascends(flips)
+
+  claim result.has_same_settings(self)
+  claim every node: NodeId {
+    result.nodes.has(node) == (@nodes.has(node) != flips.has(node))
+  }
+
+  Schedule { key: @key, slot_count: @slot_count, nodes: id_lists.flip_all(@nodes, flips) }
 }
 
 // Who transmits in one frame. Make it once, and reuse it for every frame.

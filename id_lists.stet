@@ -1,0 +1,31 @@
+// Sets of ids, as ascending lists. A change to a set is another such list, of the ids that it
+// flips: those that were in go out, and those that were out come in.
+
+import ./placement { NodeId }
+
+pub spec fn ascends(ids: [NodeId]) -> Bool { ids.strictly_sorted((a, b) => a < b) }
+
+// Returns the ids that are in just one of the two lists.
+pub fn flip_all(ids: [NodeId], flips: [NodeId]) -> List<NodeId> {
+  proved require ascends(ids), ascends(flips)
+
+  claim ascends(result)
+  claim every node: NodeId { result.has(node) == (ids.has(node) != flips.has(node)) }
+
+  var merged = List<NodeId>(), i = 0, j = 0
+  merged.reserve_exact(ids.size + flips.size)
+  while i < ids.size or j < flips.size {
+    if j == flips.size or (i < ids.size and ids[i] < flips[j]) {
+      merged.push(ids[i])
+      i += 1
+    } else if i == ids.size or flips[j] < ids[i] {
+      merged.push(flips[j])
+      j += 1
+    } else {
+      i += 1
+      j += 1
+    }
+  }
+
+  merged
+}
