@@ -1,5 +1,6 @@
 // The base station: a schedule, a frame counter, and how long each node has really waited.
 
+import ./booking { Booking }
 import ./placement { NodeId }
 import ./rotation { Frame }
 import ./schedule { Assignment, RosterError, Schedule }
@@ -13,6 +14,11 @@ pub type Station {
   // By rank, the frame that each node's wait began with. Keeping this, and not a count, means that
   // a frame only touches the nodes that it serves.
   waiting_since: List<Frame>,
+
+  // In order of frame, with one for each change. The first `spent` have been brought in, and are
+  // only waiting for a call that may free them.
+  bookings: List<Booking> = [],
+  spent: Size = 0,
 }
   claim @assignment.owners.size == @schedule.slot_count
   claim @waiting_since.size == @schedule.nodes.size and @changed_at <= @next_frame
@@ -29,7 +35,7 @@ pub type Station {
 
 pub data Wait { node: NodeId, frames: Int }
 
-// A change was refused, because the present set hasn't yet stood for its bound.
+// A direct change was refused, because a booking wouldn't take effect at the next frame.
 pub data TooSoon { frames_left: Int }
 
 TooSoon is Shown {
@@ -95,19 +101,33 @@ pub fn Station.waiting_times(self) -> List<Wait> {
   })
 }
 
-// How many more frames must run before a node can be registered or removed. A change reshuffles the
-// turns, so a set that has run a frame has to stand for its bound, which gives every node a slot.
+// The set as all the bookings leave it.
+fn Station.last_schedule(self) -> read Schedule {
+  if @spent < @bookings.size { @bookings[@bookings.size - 1].schedule } else { @schedule }
+}
+
+// The first frame of that set.
+fn Station.last_change(self) -> Frame {
+  if @spent < @bookings.size { @bookings[@bookings.size - 1].frame } else { @changed_at }
+}
+
+// How many more frames must run before a booking that's made now takes effect. Until then, no node
+// can be registered or removed directly. A change reshuffles the turns, so a set that has run a
+// frame has to stand for its bound, which gives every node a slot.
 pub fn Station.frames_until_change(self) -> Int {
   claim result >= 0
 
-  // It's 0 if the set has run no frame, or has run enough to have had a slot for each node.
-  claim (result == 0)
-    == (@next_frame == @changed_at
-      or (@next_frame - @changed_at) * @schedule.slot_count >= @schedule.nodes.size)
+  // With nothing booked, it's 0 if the set has run no frame, or has run enough to have had a slot
+  // for each node.
+  claim if @spent == @bookings.size {
+    (result == 0)
+      == (@next_frame == @changed_at
+        or (@next_frame - @changed_at) * @schedule.slot_count >= @schedule.nodes.size)
+  }
 
-  stood = @next_frame - @changed_at
-  if stood == 0 { return 0 }
-  max(@schedule.nodes.size.ceil_div(@schedule.slot_count) - stood, 0)
+  until_last_change = @last_change() - @next_frame
+  if until_last_change >= 0 { return until_last_change }
+  max(until_last_change + @last_schedule().nodes.size.ceil_div(@schedule.slot_count), 0)
 }
 
 fn Station.refuse_if_too_soon(self) fails TooSoon {
@@ -160,7 +180,41 @@ pub fn Station.remove(edit self, node: NodeId) fails RosterError | TooSoon {
   @changed_at = @next_frame
 }
 
-// Runs the next frame, and returns its number.
+// Books a change, and returns the frame at which it takes effect. The nodes are checked in order,
+// first `register` and then `remove`, against the set as earlier bookings leave it.
+pub fn Station.book(edit self, register: [NodeId] = [], remove: [NodeId] = []) -> Frame
+    fails RosterError | OutOfFrames {
+  flips = @last_schedule().flips_for(register, remove)
+  frames_left = @frames_until_change()
+  if frames_left >= Int.max_value() - @next_frame { fail OutOfFrames {} }
+  frame = @next_frame + frames_left
+  if register.is_empty() and remove.is_empty() { return frame }
+
+  @free_spent_bookings()
+  var booking = Booking(frame, @last_schedule(), flips, newcomers: register)
+  if frame == @next_frame {
+    booking.bring_in(edit @schedule, edit @waiting_since)
+    @changed_at = frame
+  } else if edit @bookings.last() is some(earlier) and earlier.frame == frame {
+    booking.carry_waits(earlier.schedule.nodes, earlier.waiting_since)
+    earlier = booking
+  } else {
+    @bookings.push(booking)
+  }
+
+  frame
+}
+
+fn Station.free_spent_bookings(edit self) {
+  @bookings.remove_range(0, @spent)
+  @spent = 0
+}
+
+// The frame of the next booked change.
+spec fn Station.next_change(self) -> Frame? { @bookings.get(@spent).map(booking => booking.frame) }
+
+// Runs the next frame, and returns its number. Then it brings in any change that's booked for the
+// frame after.
 pub fn Station.advance(edit self) -> Frame fails OutOfFrames {
   claim never allocates
   claim never frees
@@ -171,13 +225,16 @@ pub fn Station.advance(edit self) -> Frame fails OutOfFrames {
     identical(self, old self)
   }
 
-  claim identical(@schedule, old @schedule) and @changed_at == old @changed_at
+  claim if (old self).next_change() != @next_frame {
+    identical(@schedule, old @schedule) and @changed_at == old @changed_at
+  }
+
   claim if succeeds and (old self).frames_until_change() > 0 {
     @frames_until_change() == (old self).frames_until_change() - 1
   }
 
-  claim if succeeds { @assignment.owners == @schedule.owners_of(result) }
-  claim if succeeds {
+  claim if succeeds { @assignment.owners == (old @schedule).owners_of(result) }
+  claim if succeeds and (old self).next_change() != @next_frame {
     every node: NodeId {
       if (old self).waiting_time(node) is some(before) {
         @waiting_time(node) == if @assignment.owners.has(node) { 0 } else { before + 1 }
@@ -190,6 +247,12 @@ pub fn Station.advance(edit self) -> Frame fails OutOfFrames {
   @schedule.assign(frame, edit @assignment)
   restart_waits(@schedule.rotation(), frame, edit @waiting_since)
   @next_frame = frame + 1
+  if edit @bookings.get(@spent) is some(booking) and booking.frame == @next_frame {
+    booking.bring_in(edit @schedule, edit @waiting_since)
+    @changed_at = @next_frame
+    @spent += 1
+  }
+
   frame
 }
 

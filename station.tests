@@ -272,3 +272,79 @@ test "a large network is served in time" {
     expect station.waiting_times().all(wait => wait.frames < 5)
   }
 }
+
+fn small_station(first_frame: Frame = 0) -> Station {
+  Station(Schedule(key, 2, [1, 2, 3, 4, 5]), first_frame)
+}
+
+fn waits_of(station: Station) -> List<(NodeId, Int)> {
+  station.waiting_times().map(wait => (wait.node, wait.frames))
+}
+
+test "bookings take effect by themselves, once the set has stood for its bound" {
+  var station = small_station()
+  run(edit station, 1)
+  expect station.book(register: [6]) == 3
+  expect station.book(remove: [1]) == 3
+  expect station.book(register: [6]) fails :already_registered(6)
+  expect station.book(register: [7], remove: [9]) fails :not_registered(9)
+  expect station.register(8) fails TooSoon { frames_left: 2 }
+  run(edit station, 1)
+  expect station.schedule.nodes == [1, 2, 3, 4, 5]
+  run(edit station, 1)
+  expect waits_of(station) == [(2, 1), (3, 2), (4, 1), (5, 0), (6, 0)]
+  expect station.advance() == 3 and station.assignment.owners == [3, 4]
+}
+
+test "a booking for the next frame is made at once, and direct changes can join it" {
+  var station = small_station()
+  run(edit station, 3)
+  expect station.book(register: [6], remove: [1]) == 3
+  expect station.schedule.nodes == [2, 3, 4, 5, 6] and station.changed_at == 3
+  expect station.register(7) succeeds
+}
+
+test "a node that's booked out and in again for one frame starts waiting from 0" {
+  var station = small_station()
+  run(edit station, 1)
+  expect station.book(remove: [3]) == 3 and station.book(register: [3]) == 3
+  expect station.book(register: [6], remove: [6]) == 3
+  run(edit station, 2)
+  expect waits_of(station) == [(1, 0), (2, 1), (3, 0), (4, 1), (5, 0)]
+
+  // It cancels out, but still counts as a change.
+  run(edit station, 1)
+  expect station.frames_until_change() == 2
+}
+
+test "a booking with no ids isn't a change" {
+  var station = small_station()
+  run(edit station, 1)
+  expect station.book() == 3
+  run(edit station, 3)
+  expect station.changed_at == 0 and station.frames_until_change() == 0
+}
+
+test "a direct change is checked against the present set, and not the booked one" {
+  var station = small_station()
+  run(edit station, 1)
+  _ = station.book(register: [6], remove: [1])
+  expect station.register(1) fails :already_registered(1)
+  expect station.remove(6) fails :not_registered(6)
+  expect station.register(6) fails TooSoon { frames_left: 2 }
+}
+
+test "a booking fails if it would come after the last frame that can run" {
+  last = Int.max_value() - 1
+  var in_time = small_station(last - 3), too_late = small_station(last - 2)
+  run(edit in_time, 1)
+  run(edit too_late, 1)
+  expect in_time.book(register: [6]) == last
+  expect too_late.book(register: [6]) fails OutOfFrames {}
+  expect too_late.book(register: [5]) fails :already_registered(5)
+
+  // Direct changes go on as they did before there were bookings.
+  run(edit too_late, 2)
+  expect too_late.book(register: [6]) fails OutOfFrames {}
+  expect too_late.register(6) succeeds
+}
