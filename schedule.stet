@@ -148,6 +148,17 @@ fn Schedule.draw(self, node: NodeId, frame: Frame) -> u64 {
   siphash.siphash(@key, message)
 }
 
+// The hash that notices use. Its message is longer than any preference's or draw's, so it says
+// nothing about those.
+internal fn Schedule.hash_words(self, label: Str, words: [u64]) -> u64 {
+  require label.size == 16
+
+  var message = copy label.bytes
+  message.put_le64(u64(@slot_count))
+  message.put_le64s(words, word => word)
+  siphash.siphash(@key, message)
+}
+
 internal fn Schedule.rotation(self) -> Rotation {
   Rotation { nodes: @nodes.size, slots: @slot_count }
 }
