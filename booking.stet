@@ -8,6 +8,7 @@ import ./schedule { Schedule }
 pub data Booking {
   frame: Frame,  // The first frame of its set.
   schedule: Schedule,
+  flips: List<NodeId>,  // How that differs from the set of the frame before.
 
   // By rank, the frame that each node's wait begins with. It's `frame` for a node that the booking
   // registers, and 0 for the others until it's brought in.
@@ -26,7 +27,7 @@ pub fn Booking.new(
     if schedule.rank_of(node) is some(rank) { waiting_since[rank] = frame }
   }
 
-  Booking { frame, schedule, waiting_since }
+  Booking { frame, schedule, flips, waiting_since }
 }
 
 // Carries over the waits of an earlier set, for the nodes that stay and aren't registered anew.
@@ -41,8 +42,14 @@ pub fn Booking.carry_waits(edit self, nodes: [NodeId], waiting_since: [Frame]) {
 }
 
 // Gives a station its new lists. The booking keeps the old ones, as a frame may not free them.
-pub fn Booking.bring_in(edit self, edit schedule: Schedule, edit waiting_since: List<Frame>) {
+pub fn Booking.bring_in(
+  edit self,
+  edit schedule: Schedule,
+  edit flips: List<NodeId>,
+  edit waiting_since: List<Frame>,
+) {
   @carry_waits(schedule.nodes, waiting_since)
   swap(edit @schedule, edit schedule)
+  swap(edit @flips, edit flips)
   swap(edit @waiting_since, edit waiting_since)
 }

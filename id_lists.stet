@@ -29,3 +29,13 @@ pub fn flip_all(ids: [NodeId], flips: [NodeId]) -> List<NodeId> {
 
   merged
 }
+
+pub fn flip(edit ids: List<NodeId>, node: NodeId) {
+  proved require ascends(ids)
+
+  claim ascends(ids)
+  claim every other: NodeId { ids.has(other) == ((old ids).has(other) != (other == node)) }
+
+  at = ids.partition_point(other => other < node)
+  if ids.get(at) == node { _ = ids.remove(at) } else { ids.insert(at, node) }
+}

@@ -1,6 +1,9 @@
-// The base station: a schedule, a frame counter, and how long each node has really waited.
+// The base station: a schedule, a frame counter, how long each node has really waited, and the
+// changes that it has booked and told its followers of.
 
 import ./booking { Booking }
+import ./id_lists { flip, flip_all }
+import ./notice { Change, Notice, Start }
 import ./placement { NodeId }
 import ./rotation { Frame }
 import ./schedule { Assignment, RosterError, Schedule }
@@ -9,7 +12,8 @@ pub type Station {
   pub readonly schedule: Schedule,
   pub readonly assignment: Assignment,  // That of the latest frame. It's idle before the first.
   pub readonly next_frame: Frame,
-  pub readonly changed_at: Frame,  // The first frame of the present registered set.
+  pub readonly changed_at: Frame,            // The first frame of the present registered set.
+  pub readonly last_covered: Frame? = none,  // The last frame that any notice has covered.
 
   // By rank, the frame that each node's wait began with. Keeping this, and not a count, means that
   // a frame only touches the nodes that it serves.
@@ -19,6 +23,11 @@ pub type Station {
   // only waiting for a call that may free them.
   bookings: List<Booking> = [],
   spent: Size = 0,
+
+  // A notice starts from the set of the latest frame, or at first from the one that the station was
+  // made with. These are the ids flipped since, and that set's fingerprint once a notice needs it.
+  flips: List<NodeId> = [],
+  fingerprint: u64? = none,
 }
   claim @assignment.owners.size == @schedule.slot_count
   claim @waiting_since.size == @schedule.nodes.size and @changed_at <= @next_frame
@@ -43,6 +52,8 @@ TooSoon is Shown {
     "the set can't change for {@frames_left.with_noun("more frame", "more frames")}"
   }
 }
+
+pub type FrameCount = Int where it >= 1
 
 pub data OutOfFrames {}
 
@@ -111,23 +122,32 @@ fn Station.last_change(self) -> Frame {
   if @spent < @bookings.size { @bookings[@bookings.size - 1].frame } else { @changed_at }
 }
 
+// How many of the frames that haven't run a notice has covered.
+fn Station.frames_covered(self) -> Int {
+  last = @last_covered else return 0
+  max(last + 1 - @next_frame, 0)
+}
+
 // How many more frames must run before a booking that's made now takes effect. Until then, no node
 // can be registered or removed directly. A change reshuffles the turns, so a set that has run a
 // frame has to stand for its bound, which gives every node a slot.
 pub fn Station.frames_until_change(self) -> Int {
   claim result >= 0
 
-  // With nothing booked, it's 0 if the set has run no frame, or has run enough to have had a slot
-  // for each node.
-  claim if @spent == @bookings.size {
+  // With nothing booked or covered, it's 0 if the set has run no frame, or has run enough to have
+  // had a slot for each node.
+  claim if @spent == @bookings.size and @frames_covered() == 0 {
     (result == 0)
       == (@next_frame == @changed_at
         or (@next_frame - @changed_at) * @schedule.slot_count >= @schedule.nodes.size)
   }
 
   until_last_change = @last_change() - @next_frame
-  if until_last_change >= 0 { return until_last_change }
-  max(until_last_change + @last_schedule().nodes.size.ceil_div(@schedule.slot_count), 0)
+  if until_last_change >= @frames_covered() { return until_last_change }
+
+  // A set that's booked for the very last frames can have to stand for longer than an Int holds.
+  bound = @last_schedule().nodes.size.ceil_div(@schedule.slot_count)
+  max(until_last_change.checked_add(bound) else Int.max_value(), @frames_covered())
 }
 
 fn Station.refuse_if_too_soon(self) fails TooSoon {
@@ -155,6 +175,7 @@ pub fn Station.register(edit self, node: NodeId) fails RosterError | TooSoon {
   @schedule.register(node)
   rank = @schedule.rank_of(node) else never
   @waiting_since.insert(rank, @next_frame)
+  flip(edit @flips, node)
   @changed_at = @next_frame
 }
 
@@ -177,6 +198,7 @@ pub fn Station.remove(edit self, node: NodeId) fails RosterError | TooSoon {
   @refuse_if_too_soon()
   @schedule.remove(node)
   _ = @waiting_since.remove(rank)
+  flip(edit @flips, node)
   @changed_at = @next_frame
 }
 
@@ -193,9 +215,11 @@ pub fn Station.book(edit self, register: [NodeId] = [], remove: [NodeId] = []) -
   @free_spent_bookings()
   var booking = Booking(frame, @last_schedule(), flips, newcomers: register)
   if frame == @next_frame {
-    booking.bring_in(edit @schedule, edit @waiting_since)
+    booking.flips = flip_all(@flips, flips)
+    booking.bring_in(edit @schedule, edit @flips, edit @waiting_since)
     @changed_at = frame
   } else if edit @bookings.last() is some(earlier) and earlier.frame == frame {
+    booking.flips = flip_all(earlier.flips, flips)
     booking.carry_waits(earlier.schedule.nodes, earlier.waiting_since)
     earlier = booking
   } else {
@@ -203,6 +227,44 @@ pub fn Station.book(edit self, register: [NodeId] = [], remove: [NodeId] = []) -
   }
 
   frame
+}
+
+// Returns a notice to broadcast, for the followers that are in step. It covers `frames` frames from
+// the next on, or as far as an earlier notice did, and no change can be added to those.
+pub fn Station.short_notice(edit self, frames: FrameCount) -> List<u8> fails OutOfFrames {
+  @cover(frames)
+  fingerprint = @fingerprint else notice.fingerprint(@schedule.flipped(@flips))
+  @fingerprint = fingerprint
+  @notice_from(:short(fingerprint)).encode(@schedule)
+}
+
+// The same, with the set too, so that any follower can start from it.
+pub fn Station.full_notice(edit self, frames: FrameCount) -> List<u8> fails OutOfFrames {
+  @cover(frames)
+  @notice_from(:full(flip_all(@schedule.nodes, @flips))).encode(@schedule)
+}
+
+fn Station.cover(edit self, frames: FrameCount) fails OutOfFrames {
+  can_run = Int.max_value() - @next_frame
+  if can_run == 0 { fail OutOfFrames {} }
+  @last_covered = @next_frame + max(min(frames, can_run), @frames_covered()) - 1
+  @free_spent_bookings()
+}
+
+fn Station.notice_from(self, take start: Start) -> Notice {
+  require @frames_covered() > 0
+
+  last = @last_covered else never
+  var changes = List<Change>()
+  if not @flips.is_empty() { changes.push(Change { frame: @next_frame, flips: @flips }) }
+  for booking in @bookings[@spent..] {
+    if booking.frame > last { break }
+    if not booking.flips.is_empty() {
+      changes.push(Change { frame: booking.frame, flips: booking.flips })
+    }
+  }
+
+  Notice { first: @next_frame, last, start, changes }
 }
 
 fn Station.free_spent_bookings(edit self) {
@@ -247,8 +309,13 @@ pub fn Station.advance(edit self) -> Frame fails OutOfFrames {
   @schedule.assign(frame, edit @assignment)
   restart_waits(@schedule.rotation(), frame, edit @waiting_since)
   @next_frame = frame + 1
+  if not @flips.is_empty() {
+    @flips.clear()
+    @fingerprint = none
+  }
+
   if edit @bookings.get(@spent) is some(booking) and booking.frame == @next_frame {
-    booking.bring_in(edit @schedule, edit @waiting_since)
+    booking.bring_in(edit @schedule, edit @flips, edit @waiting_since)
     @changed_at = @next_frame
     @spent += 1
   }

@@ -14,6 +14,7 @@ import ./station
 
 pub type Assignment = schedule.Assignment
 pub type Frame = rotation.Frame
+pub type FrameCount = station.FrameCount
 pub type Key = schedule.Key
 pub type NodeId = placement.NodeId
 pub type OutOfFrames = station.OutOfFrames
