@@ -7,20 +7,27 @@ must be proved
 must not panic
 must terminate
 
+import ./follower
+import ./notice
 import ./placement
 import ./rotation
 import ./schedule
 import ./station
 
 pub type Assignment = schedule.Assignment
+pub type Follower = follower.Follower
 pub type Frame = rotation.Frame
 pub type FrameCount = station.FrameCount
+pub type Heard = follower.Heard
+pub type Invalid = notice.Invalid
 pub type Key = schedule.Key
 pub type NodeId = placement.NodeId
 pub type OutOfFrames = station.OutOfFrames
+pub type OutOfStep = follower.OutOfStep
 pub type RosterError = schedule.RosterError
 pub type Schedule = schedule.Schedule
 pub type SlotCount = rotation.SlotCount
 pub type Station = station.Station
 pub type TooSoon = station.TooSoon
+pub type UnknownFrame = follower.UnknownFrame
 pub type Wait = station.Wait
