@@ -1,0 +1,51 @@
+// A slow, plain version of bookings and cover, written from the ticket's words. It logs each
+// registration and removal with its frame, and replays the log to answer anything. It calls nothing
+// of the package's.
+
+pub data Entry { frame: Int, node: u64, joins: Bool }
+
+pub data Plan {
+  slots: Int,
+  first_nodes: List<u64>,
+  log: List<Entry> = [],
+  next_frame: Int = 0,
+  last_covered: Int = -1,
+}
+
+pub fn Plan.nodes_in(self, frame: Int) -> List<u64> {
+  var nodes = Set.of(@first_nodes)
+  for entry in @log.filter(entry => entry.frame <= frame) {
+    _ = if entry.joins { nodes.add(entry.node) } else { nodes.swap_remove(entry.node) }
+  }
+
+  nodes.keys().sorted()
+}
+
+pub fn Plan.bound_in(self, frame: Int) -> Int { @nodes_in(frame).size.ceil_div(@slots) }
+
+// The frame that a booking would get.
+pub fn Plan.earliest(self) -> Int {
+  last_change = @log.last()?.frame else 0
+  var frame = @next_frame
+  loop {
+    is_spaced = frame == last_change or frame - last_change >= @bound_in(last_change)
+    if frame > @last_covered and frame >= last_change and is_spaced { return frame }
+    frame += 1
+  }
+}
+
+pub fn Plan.book(edit self, register: [u64], remove: [u64]) -> Int {
+  frame = @earliest()
+  for node in register { @log.push(Entry { frame, node, joins: true }) }
+  for node in remove { @log.push(Entry { frame, node, joins: false }) }
+  frame
+}
+
+pub fn Plan.cover(edit self, frames: Int) {
+  @last_covered = max(@last_covered, @next_frame + frames - 1)
+}
+
+// The registrations and removals that take effect from one frame to another, both included.
+pub fn Plan.entries(self, first: Int, last: Int) -> List<Entry> {
+  @log.filter(entry => first <= entry.frame <= last)
+}

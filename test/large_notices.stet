@@ -1,0 +1,66 @@
+// Runs a million nodes through bookings and notices in a built program. No claim limits their time,
+// so this is what notices if a frame or a short notice starts to take time in proportion to the
+// nodes.
+
+import uplink { Assignment, Follower, Key, NodeId, Schedule, Station }
+
+const key: Key = [42; 16]
+const slot_count = 256
+const node_count = 1_000_000
+const time_limit = 5s
+
+type Broken { rule: Text }
+
+Broken is Shown {
+  fn text(self) -> Text { @rule }
+}
+
+fn insist(holds: Bool, rule: Str) {
+  if not holds { fail Broken { rule } }
+}
+
+fn in_time<E>(name: Str, work: fn() fails E) fails E | Broken {
+  start = Clock.monotonic()
+  work()
+  elapsed = Clock.monotonic() - start
+  Console.print("{name} took {elapsed}")
+  insist(elapsed < time_limit, "{name} took over {time_limit}")
+}
+
+fn scattered_id(n: Int) -> NodeId { u64(n) *% 0x9e37_79b9_7f4a_7c15 }
+
+// Runs 10,000 frames at both ends, with a short notice before each.
+fn run(edit station: Station, edit follower: Follower, cover: Int, most_bytes: Int) {
+  var assignment = Assignment(slot_count)
+  for _ in 0..10_000 {
+    short = station.short_notice(cover)
+    insist(short.size <= most_bytes, "a short notice had {short.size} bytes")
+    insist(follower.hear(short) == :accepted, "a short notice was ignored")
+    follower.assign(station.advance(), edit assignment)
+    insist(assignment.owners == station.assignment.owners, "the ends disagreed")
+  }
+}
+
+fn main() {
+  nodes = List.filled_by(node_count, scattered_id)
+  var station = Station(Schedule(key, slot_count)), follower = Follower(key, slot_count)
+  in_time("booking a million nodes", () => {
+    insist(station.book(register: nodes) == 0, "the booking wasn't for frame 0")
+  })
+
+  insist(follower.hear(station.full_notice(1)) == :accepted, "the full notice was ignored")
+  _ = station.advance()
+  in_time("a quiet run", () => run(edit station, edit follower, cover: 1, most_bytes: 48))
+
+  // Each of these changes is repeated in thousands of notices, and mustn't be worked out for each.
+  for n in 0..3 {
+    frame = station.book(register: [scattered_id(node_count + n)], remove: [scattered_id(n)])
+    _ = station.short_notice(frame + 1 - station.next_frame)
+  }
+
+  in_time("a run with changes", () => {
+    run(edit station, edit follower, cover: 10_000, most_bytes: 48 + 24 * 6)
+  })
+
+  insist(not station.schedule.nodes.has(scattered_id(2)), "the last change wasn't brought in")
+}
