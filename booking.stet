@@ -1,18 +1,47 @@
 // A change that a station has booked. The frame that brings it in may not allocate, so it holds the
 // station's next lists ready made.
 
+import ./id_lists { ascends, flip_all }
 import ./placement { NodeId }
 import ./rotation { Frame }
 import ./schedule { Schedule }
 
-pub data Booking {
-  frame: Frame,  // The first frame of its set.
-  schedule: Schedule,
-  flips: List<NodeId>,  // How that differs from the set of the frame before.
+pub type Booking {
+  pub readonly frame: Frame,  // The first frame of its set.
+  pub readonly schedule: Schedule,
+  pub readonly flips: List<NodeId>,  // How that differs from the set of the frame before.
 
   // By rank, the frame that each node's wait begins with. It's `frame` for a node that the booking
   // registers, and 0 for the others until it's brought in.
-  waiting_since: List<Frame>,
+  pub readonly waiting_since: List<Frame>,
+}
+  claim ascends(@flips) and @waiting_since.size == @schedule.nodes.size
+  claim every since in @waiting_since { since <= @frame }
+
+// A node's item in a list of waits, or 0 if it has none.
+pub spec fn since_of(node: NodeId, schedule: Schedule, waiting_since: [Frame]) -> Int {
+  rank = schedule.nodes.find(node) else return 0
+  waiting_since.get(rank) else 0
+}
+
+pub spec fn Booking.since(self, node: NodeId) -> Int { since_of(node, @schedule, @waiting_since) }
+
+// Whether it can be the next change after a set that begins at the frame `began`.
+pub spec fn Booking.follows(self, before: Schedule, began: Frame) -> Bool {
+  @schedule.has_same_settings(before)
+    and @frame > began
+    and @frame >= began + before.nodes.size.ceil_div(before.slot_count)
+    and @changes(before)
+}
+
+// Whether its flips lead from that set to its own, and it starts the waits of the new nodes.
+pub spec fn Booking.changes(self, before: Schedule) -> Bool {
+  every node: NodeId {
+    @schedule.nodes.has(node) == (before.nodes.has(node) != @flips.has(node))
+      and if @schedule.nodes.has(node) {
+        @since(node) == @frame or (@since(node) == 0 and before.nodes.has(node))
+      }
+  }
 }
 
 pub fn Booking.new(
@@ -21,21 +50,76 @@ pub fn Booking.new(
   flips: [NodeId],
   newcomers: [NodeId],
 ) -> Booking {
+  proved require ascends(flips)
+
+  claim result.frame == frame and result.flips == flips
+  claim result.schedule.has_same_settings(before)
+  claim every node: NodeId {
+    result.schedule.nodes.has(node) == (before.nodes.has(node) != flips.has(node))
+  }
+
+  claim every node in result.schedule.nodes {
+    result.since(node) == if newcomers.has(node) { frame } else { 0 }
+  }
+
   schedule = before.flipped(flips)
   var waiting_since = List<Frame>.filled(schedule.nodes.size, 0)
-  for node in newcomers {
+  for at, node in newcomers {
+    invariant waiting_since.size == schedule.nodes.size
+    invariant every rank, since in waiting_since {
+      since == if newcomers[..at].has(schedule.nodes[rank]) { frame } else { 0 }
+    }
+
     if schedule.rank_of(node) is some(rank) { waiting_since[rank] = frame }
   }
 
   Booking { frame, schedule, flips, waiting_since }
 }
 
+// Counts the flips that were made before it, for the same frame, as its own.
+pub fn Booking.add_flips(edit self, earlier: [NodeId]) {
+  proved require ascends(earlier)
+
+  claim identical(self, Booking { ..old self, flips: @flips })
+  claim every node: NodeId {
+    @flips.has(node) == ((old @flips).has(node) != earlier.has(node))
+  }
+
+  @flips = flip_all(earlier, @flips)
+}
+
 // Carries over the waits of an earlier set, for the nodes that stay and aren't registered anew.
-pub fn Booking.carry_waits(edit self, nodes: [NodeId], waiting_since: [Frame]) {
+pub fn Booking.carry_waits(edit self, before: Schedule, waiting_since: [Frame]) {
+  require waiting_since.size == before.nodes.size
+  proved require every since in waiting_since { since <= @frame }
+
+  claim @frame == old @frame and @flips == old @flips and identical(@schedule, old @schedule)
+  claim every node in @schedule.nodes {
+    @since(node) == max((old self).since(node), since_of(node, before, waiting_since))
+  }
+
   var earlier = 0
   for rank, node in @schedule.nodes {
-    while earlier < nodes.size and nodes[earlier] < node { earlier += 1 }
-    if earlier < nodes.size and nodes[earlier] == node {
+    invariant 0 <= earlier <= before.nodes.size
+    invariant @waiting_since.size == @schedule.nodes.size
+    invariant earlier == 0 or (rank > 0 and before.nodes[earlier - 1] < @schedule.nodes[rank - 1])
+    invariant every at, since in @waiting_since {
+      since
+        == if at < rank {
+          max((old @waiting_since)[at], since_of(@schedule.nodes[at], before, waiting_since))
+        } else {
+          (old @waiting_since)[at]
+        }
+    }
+
+    while earlier < before.nodes.size and before.nodes[earlier] < node {
+      invariant 0 <= earlier <= before.nodes.size
+      invariant earlier == 0 or before.nodes[earlier - 1] < node
+
+      earlier += 1
+    }
+
+    if earlier < before.nodes.size and before.nodes[earlier] == node {
       @waiting_since[rank] = max(@waiting_since[rank], waiting_since[earlier])
     }
   }
@@ -48,7 +132,19 @@ pub fn Booking.bring_in(
   edit flips: List<NodeId>,
   edit waiting_since: List<Frame>,
 ) {
-  @carry_waits(schedule.nodes, waiting_since)
+  require waiting_since.size == schedule.nodes.size
+  proved require ascends(flips), every since in waiting_since { since <= @frame }
+
+  claim @frame == old @frame and identical(schedule, old @schedule) and flips == old @flips
+  claim waiting_since.size == schedule.nodes.size
+  claim every rank, since in waiting_since {
+    since == max(
+      (old self).since(schedule.nodes[rank]),
+      since_of(schedule.nodes[rank], old schedule, old waiting_since),
+    )
+  }
+
+  @carry_waits(schedule, waiting_since)
   swap(edit @schedule, edit schedule)
   swap(edit @flips, edit flips)
   swap(edit @waiting_since, edit waiting_since)

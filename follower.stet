@@ -10,9 +10,12 @@ pub type Follower {
   network: Schedule,  // It has no nodes.
   cover: Cover?,      // That of the latest notice that was accepted.
 }
+  claim @network.slot_count == @slot_count and @network.nodes.is_empty()
+  claim if @cover is some(cover) { cover.rosters[0].schedule.has_same_settings(@network) }
 
 // A follower keeps a whole schedule for each set, so that no frame has to make one.
 type Roster { schedule: Schedule, fingerprint: u64 }
+  claim @fingerprint == notice.fingerprint(@schedule)
 
 type Cover {
   first: Frame,
@@ -20,6 +23,12 @@ type Cover {
   changes: List<Change>,
   rosters: List<Roster>,  // The one that the changes start from, and then the one after each.
 }
+  claim @rosters.size == @changes.size + 1
+  claim @changes.strictly_sorted((a, b) => a.frame < b.frame)
+  claim every roster in @rosters { roster.schedule.has_same_settings(@rosters[0].schedule) }
+  claim every at, change in @changes {
+    @rosters[at].schedule.leads_to(@rosters[at + 1].schedule, change.flips)
+  }
 
 pub type Heard = accepted | ignored
 
@@ -66,8 +75,7 @@ pub fn Follower.hear(edit self, bytes: [u8]) -> Heard fails Invalid | OutOfStep 
       edit cover = @cover else fail OutOfStep {}
       past = cover.changes_by(told.first - 1)
       if cover.rosters[past].fingerprint != fingerprint { fail OutOfStep {} }
-      cover.changes.remove_range(0, past)
-      cover.rosters.remove_range(0, past)
+      cover.forget(past)
       cover.follow(told)
     }
   }
@@ -77,15 +85,38 @@ pub fn Follower.hear(edit self, bytes: [u8]) -> Heard fails Invalid | OutOfStep 
 
 // How many of the changes take effect at or before a frame.
 fn Cover.changes_by(self, frame: Int) -> Size {
+  claim result <= @changes.size
+  claim every at, change in @changes { (at < result) == (change.frame <= frame) }
+
   @changes.partition_point(change => change.frame <= frame)
+}
+
+fn Cover.forget(edit self, past: Size) {
+  require past <= @changes.size
+
+  claim identical(@rosters[0], (old @rosters)[past])
+
+  @changes.remove_range(0, past)
+  @rosters.remove_range(0, past)
 }
 
 // Becomes the cover of a notice that starts from the first roster. Notices repeat a change until
 // its frame has run, so the rosters for the changes that are already here are kept.
 fn Cover.follow(edit self, told: Notice) {
+  proved require told.is_well_formed()
+
+  claim @first == told.first and @last == told.last and @changes == told.changes
+  claim identical(@rosters[0], (old @rosters)[0])
+
   known = @changes.common_prefix(told.changes).size
   @rosters.truncate(known + 1)
   for at in known..told.changes.size {
+    invariant @rosters.size == at + 1 and identical(@rosters[0], (old @rosters)[0])
+    invariant every roster in @rosters { roster.schedule.has_same_settings(@rosters[0].schedule) }
+    invariant every done in 0..at {
+      @rosters[done].schedule.leads_to(@rosters[done + 1].schedule, told.changes[done].flips)
+    }
+
     @rosters.push(Roster(@rosters[at].schedule.flipped(told.changes[at].flips)))
   }
 

@@ -15,6 +15,17 @@ pub fn flip_all(ids: [NodeId], flips: [NodeId]) -> List<NodeId> {
   var merged = List<NodeId>(), i = 0, j = 0
   merged.reserve_exact(ids.size + flips.size)
   while i < ids.size or j < flips.size {
+    invariant 0 <= i <= ids.size and 0 <= j <= flips.size and ascends(merged)
+    invariant every node in merged + ids[..i] + flips[..j] {
+      (i == ids.size or node < ids[i]) and (j == flips.size or node < flips[j])
+    }
+
+    invariant every node: NodeId {
+      merged.has(node) == (ids[..i].has(node) != flips[..j].has(node))
+    }
+
+    decreases ids.size - i + flips.size - j
+
     if j == flips.size or (i < ids.size and ids[i] < flips[j]) {
       merged.push(ids[i])
       i += 1

@@ -12,6 +12,18 @@ pub type Start = short(u64) | full(List<NodeId>)
 
 pub data Notice { first: Frame, last: Frame, start: Start, changes: List<Change> }
 
+pub spec fn Notice.is_well_formed(self) -> Bool {
+  @first <= @last < Int.max_value()
+    and (if @start is :full(nodes) { ascends(nodes) })
+    and are_well_formed(@changes, @first, @last)
+}
+
+pub spec fn are_well_formed(changes: [Change], first: Int, last: Int) -> Bool {
+  changes.strictly_sorted((a, b) => a.frame < b.frame) and every change in changes {
+    first <= change.frame <= last and ascends(change.flips) and change.flips.size > 0
+  }
+}
+
 // The bytes are damaged, or were made with another key or slot count.
 pub data Invalid {}
 
@@ -62,6 +74,8 @@ fn put_ids(edit words: List<u64>, ids: [NodeId]) {
 }
 
 pub fn decode(bytes: [u8], network: Schedule) -> Notice fails Invalid {
+  claim if succeeds { result.is_well_formed() }
+
   if bytes.is_empty() or bytes.size % 8 != 0 { fail Invalid {} }
   words = bytes[..bytes.size - 8].load_le64s(word => word)
   if bytes.load_le64(bytes.size - 8) != network.hash_words(tag_label, words) { fail Invalid {} }
@@ -70,6 +84,8 @@ pub fn decode(bytes: [u8], network: Schedule) -> Notice fails Invalid {
 
 // The tag only shows that the sender has the key, so this still checks all that a follower needs.
 fn parse(words: [u64]) -> Notice? {
+  claim if result is some(told) { told.is_well_formed() }
+
   if words.size < 4 or not (words[0] <= words[1] < u64(Int.max_value())) { return none }
   first = Int(words[0])
   last = Int(words[1])
@@ -87,6 +103,8 @@ fn parse(words: [u64]) -> Notice? {
 
   var changes = List<Change>(), earliest = first
   while at < words.size {
+    invariant first <= earliest <= last + 1 and are_well_formed(changes, first, earliest - 1)
+
     if not (u64(earliest) <= words[at] <= u64(last)) { return none }
     frame = Int(words[at])
     flips = try ids_at(words, at + 1)
@@ -101,7 +119,7 @@ fn parse(words: [u64]) -> Notice? {
 
 // Reads a count, and then that many ascending ids.
 fn ids_at(words: [u64], at: Size) -> List<NodeId>? {
-  claim if result is some(ids) { ascends(ids) }
+  claim if result is some(ids) { ascends(ids) and at + ids.size < words.size }
 
   count = try words.get(at)
   rest = words[at + 1..]

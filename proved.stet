@@ -7,7 +7,7 @@ must be proved
 import ./placement { NodeId }
 import ./rotation { Frame }
 import ./schedule { Assignment, Schedule }
-import ./station { Station }
+import ./station { FrameCount, Station }
 
 // One end of the link, after any history at all.
 pub data End { schedule: Schedule, assignment: Assignment }
@@ -25,15 +25,15 @@ pub fn ends_agree(edit a: End, edit b: End, frame: Frame) {
 
 pub type Step = register(NodeId) | remove(NodeId) | advance
 
-// A node that's told of each change that a station accepts, and of no other, works out every frame
-// as the station does.
+// With nothing booked, a node that's told of each change that a station accepts, and of no other,
+// works out every frame as the station does.
 pub fn keeps_in_step(edit station: Station, edit end: End, steps: [Step]) -> Bool {
-  proved require station.schedule.is_same_network(end.schedule)
+  proved require station.schedule.is_same_network(end.schedule), not station.has_bookings()
 
   claim result
 
   for step in steps {
-    invariant station.schedule.is_same_network(end.schedule)
+    invariant station.schedule.is_same_network(end.schedule) and not station.has_bookings()
 
     match step {
       :register(node) => {
@@ -56,6 +56,26 @@ pub fn keeps_in_step(edit station: Station, edit end: End, steps: [Step]) -> Boo
   true
 }
 
+// Anything that an operator can ask of a station.
+pub type Request =
+  | register(NodeId)
+  | remove(NodeId)
+  | book(List<NodeId>, List<NodeId>)
+  | short_notice(FrameCount)
+  | full_notice(FrameCount)
+  | advance
+
+fn ask(edit station: Station, request: Request) {
+  match request {
+    :register(node) => station.register(node) catch _ {}
+    :remove(node) => station.remove(node) catch _ {}
+    :book(register, remove) => _ = station.book(register, remove) catch _ {}
+    :short_notice(frames) => _ = station.short_notice(frames) catch _ {}
+    :full_notice(frames) => _ = station.full_notice(frames) catch _ {}
+    :advance => _ = station.advance() catch _ {}
+  }
+}
+
 // The most frames that the present set can add to a wait.
 spec fn longest_wait(station: Station) -> Int {
   max(station.schedule.nodes.size.ceil_div(station.schedule.slot_count) - 1, 0)
@@ -66,7 +86,7 @@ spec fn longest_wait(station: Station) -> Int {
 pub fn waits_span_one_change(
   take network: Schedule,
   first_frame: Frame,
-  steps: [Step],
+  requests: [Request],
   node: NodeId,
 ) -> ProofOnly<Bool> {
   claim result
@@ -74,19 +94,14 @@ pub fn waits_span_one_change(
   var station = Station(network, first_frame)
   spec var old_set_began = first_frame
   spec var old_longest_wait = 0
-  for step in steps {
+  for request in requests {
     invariant old_longest_wait >= 0 and old_set_began <= station.changed_at
     invariant if station.waiting_time(node) is some(frames) {
       station.next_frame - frames >= max(old_set_began, station.changed_at - old_longest_wait)
     }
 
     spec before = station
-    match step {
-      :register(other) => station.register(other) catch _ {}
-      :remove(other) => station.remove(other) catch _ {}
-      :advance => _ = station.advance() catch _ { continue }
-    }
-
+    ask(edit station, request)
     spec is_new_set = station.changed_at != before.changed_at
     spec old_set_began = if is_new_set { before.changed_at } else { old_set_began }
     spec old_longest_wait = if is_new_set { longest_wait(before) } else { old_longest_wait }

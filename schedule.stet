@@ -67,16 +67,38 @@ pub fn Schedule.remove(edit self, node: NodeId) fails RosterError {
   _ = @nodes.remove(rank)
 }
 
+// Whether some nodes can be registered, and then some removed.
+pub spec fn Schedule.allows(self, register: [NodeId], remove: [NodeId]) -> Bool {
+  register.all_distinct(node => node)
+    and remove.all_distinct(node => node)
+    and (every node in register { not @nodes.has(node) })
+    and (every node in remove { @nodes.has(node) or register.has(node) })
+}
+
 // Returns the ids that would be flipped by registering some nodes and then removing some, one by
 // one. It fails as the first of those calls to fail would.
 internal fn Schedule.flips_for(self, register: [NodeId], remove: [NodeId]) -> List<NodeId>
     fails RosterError {
+  claim succeeds == @allows(register, remove)
+  claim if succeeds { ascends(result) }
+  claim if succeeds {
+    every node: NodeId { result.has(node) == (register.has(node) != remove.has(node)) }
+  }
+
   var added = Set<NodeId>(), removed = Set<NodeId>()
-  for node in register {
+  for at, node in register {
+    invariant every other: NodeId { added.has(other) == register[..at].has(other) }
+    invariant register[..at].all_distinct(other => other)
+    invariant every other in register[..at] { not @nodes.has(other) }
+
     if @rank_of(node) is not none or not added.add(node) { fail :already_registered(node) }
   }
 
-  for node in remove {
+  for at, node in remove {
+    invariant every other: NodeId { removed.has(other) == remove[..at].has(other) }
+    invariant remove[..at].all_distinct(other => other)
+    invariant every other in remove[..at] { @nodes.has(other) or register.has(other) }
+
     is_in = @rank_of(node) is not none or added.has(node)
     if not is_in or not removed.add(node) { fail :not_registered(node) }
   }
@@ -84,13 +106,17 @@ internal fn Schedule.flips_for(self, register: [NodeId], remove: [NodeId]) -> Li
   id_lists.flip_all(register.sorted(), remove.sorted())
 }
 
+// Whether flipping some ids gives the other schedule.
+pub spec fn Schedule.leads_to(self, other: Schedule, flips: [NodeId]) -> Bool {
+  @has_same_settings(other) and every node: NodeId {
+    other.nodes.has(node) == (@nodes.has(node) != flips.has(node))
+  }
+}
+
 internal fn Schedule.flipped(self, flips: [NodeId]) -> Schedule {
   proved require ascends(flips)
 
-  claim result.has_same_settings(self)
-  claim every node: NodeId {
-    result.nodes.has(node) == (@nodes.has(node) != flips.has(node))
-  }
+  claim @leads_to(result, flips)
 
   Schedule { key: @key, slot_count: @slot_count, nodes: id_lists.flip_all(@nodes, flips) }
 }

@@ -2,7 +2,7 @@
 // changes that it has booked and told its followers of.
 
 import ./booking { Booking }
-import ./id_lists { flip, flip_all }
+import ./id_lists { ascends, flip, flip_all }
 import ./notice { Change, Notice, Start }
 import ./placement { NodeId }
 import ./rotation { Frame }
@@ -37,9 +37,34 @@ pub type Station {
         == min(@schedule.rotation().waited(rank, @next_frame), @next_frame - @changed_at)
   }
 
+  claim ascends(@flips) and (@flips.is_empty() or @changed_at == @next_frame)
+  claim @last_covered != Int.max_value()
+  claim @spent <= @bookings.size
+  claim @bookings.strictly_sorted((a, b) => a.frame < b.frame)
+  claim every at in 0..@spent { @bookings[at].frame <= @changed_at }
+  claim every at in @spent..@bookings.size {
+    @bookings[at].frame > @next_frame
+      and @bookings[at].schedule.has_same_settings(@schedule)
+      and if at == @spent {
+        @bookings[at].follows(@schedule, @changed_at)
+      } else {
+        @bookings[at].follows(@bookings[at - 1].schedule, @bookings[at - 1].frame)
+      }
+  }
+
   // No wait spans two changes: when the set changes, every wait began after the last change.
   claim every method {
     @changed_at == old @changed_at or every since in @waiting_since { since > old @changed_at }
+  }
+
+  // A notice's promise is kept: a covered frame stays covered until it runs, with the same nodes.
+  claim every method {
+    every frame: Frame {
+      if (old self).covers(frame) and frame >= @next_frame {
+        @covers(frame)
+          and every node: NodeId { @has_in(node, frame) == (old self).has_in(node, frame) }
+      }
+    }
   }
 
 pub data Wait { node: NodeId, frames: Int }
@@ -112,6 +137,32 @@ pub fn Station.waiting_times(self) -> List<Wait> {
   })
 }
 
+// Whether a frame is still to run, and a notice has covered it.
+pub spec fn Station.covers(self, frame: Int) -> Bool {
+  @last_covered is some(last) and @next_frame <= frame <= last
+}
+
+// Whether a node is registered in the latest frame, or will be in a later one as things stand.
+pub spec fn Station.has_in(self, node: NodeId, frame: Int) -> Bool {
+  if frame < @next_frame { return @schedule.nodes.has(node) != @flips.has(node) }
+  at = @bookings.find_last_where(booking => booking.frame <= frame) else -1
+  if at >= @spent { @bookings[at].schedule.nodes.has(node) } else { @schedule.nodes.has(node) }
+}
+
+pub spec fn Station.has_bookings(self) -> Bool { @spent < @bookings.size }
+
+// Whether a change that hasn't been brought in is booked for a frame.
+pub spec fn Station.is_booked(self, frame: Int) -> Bool {
+  any at in @spent..@bookings.size { @bookings[at].frame == frame }
+}
+
+// Whether such a change registers a node, whose wait then starts at 0.
+pub spec fn Station.is_booked_in(self, node: NodeId, frame: Int) -> Bool {
+  any at in @spent..@bookings.size {
+    @bookings[at].frame == frame and @bookings[at].since(node) == frame
+  }
+}
+
 // The set as all the bookings leave it.
 fn Station.last_schedule(self) -> read Schedule {
   if @spent < @bookings.size { @bookings[@bookings.size - 1].schedule } else { @schedule }
@@ -128,19 +179,23 @@ fn Station.frames_covered(self) -> Int {
   max(last + 1 - @next_frame, 0)
 }
 
+// Whether a change can take effect at a frame. That hasn't run and isn't covered, and the last set
+// either begins with it, or has by then run enough frames to have had a slot for each node.
+pub spec fn Station.can_change_at(self, frame: Int) -> Bool {
+  stood = frame - @last_change()
+  frame >= @next_frame
+    and not @covers(frame)
+    and (stood == 0 or stood * @schedule.slot_count >= @last_schedule().nodes.size)
+}
+
 // How many more frames must run before a booking that's made now takes effect. Until then, no node
 // can be registered or removed directly. A change reshuffles the turns, so a set that has run a
 // frame has to stand for its bound, which gives every node a slot.
 pub fn Station.frames_until_change(self) -> Int {
   claim result >= 0
 
-  // With nothing booked or covered, it's 0 if the set has run no frame, or has run enough to have
-  // had a slot for each node.
-  claim if @spent == @bookings.size and @frames_covered() == 0 {
-    (result == 0)
-      == (@next_frame == @changed_at
-        or (@next_frame - @changed_at) * @schedule.slot_count >= @schedule.nodes.size)
-  }
+  claim every sooner in 0..result { not @can_change_at(@next_frame + sooner) }
+  claim @can_change_at(@next_frame + result) or result == Int.max_value()
 
   until_last_change = @last_change() - @next_frame
   if until_last_change >= @frames_covered() { return until_last_change }
@@ -206,6 +261,49 @@ pub fn Station.remove(edit self, node: NodeId) fails RosterError | TooSoon {
 // first `register` and then `remove`, against the set as earlier bookings leave it.
 pub fn Station.book(edit self, register: [NodeId] = [], remove: [NodeId] = []) -> Frame
     fails RosterError | OutOfFrames {
+  spec is_valid = (old self).last_schedule().allows(register, remove)
+  spec due = old @next_frame + (old self).frames_until_change()
+  spec is_change = register.size + remove.size > 0
+
+  claim if not is_valid {
+    fails RosterError
+  } else if due >= Int.max_value() {
+    fails OutOfFrames
+  } else {
+    succeeds and result == due
+  }
+
+  claim if succeeds and is_change { @last_change() == due } else { identical(self, old self) }
+  claim @schedule.has_same_settings(old @schedule) and @last_covered == old @last_covered
+  claim @next_frame == old @next_frame and identical(@assignment, old @assignment)
+  claim every node: NodeId {
+    every frame: Frame {
+      @has_in(node, frame)
+        == if succeeds and frame >= due {
+          ((old self).has_in(node, frame) or register.has(node)) and not remove.has(node)
+        } else {
+          (old self).has_in(node, frame)
+        }
+    }
+  }
+
+  // It's made at once if it's for the next frame, and otherwise leaves the present set alone.
+  claim if succeeds and is_change and due == @next_frame {
+    @changed_at == due and every node in @schedule.nodes {
+      @waiting_time(node) == if register.has(node) { 0 } else { (old self).waiting_time(node) }
+    }
+  } else {
+    identical(@schedule, old @schedule)
+      and @changed_at == old @changed_at
+      and @waiting_since == old @waiting_since
+  }
+
+  claim if succeeds and due > @next_frame {
+    every node in @last_schedule().nodes {
+      @is_booked_in(node, due) == (register.has(node) or (old self).is_booked_in(node, due))
+    }
+  }
+
   flips = @last_schedule().flips_for(register, remove)
   frames_left = @frames_until_change()
   if frames_left >= Int.max_value() - @next_frame { fail OutOfFrames {} }
@@ -215,12 +313,12 @@ pub fn Station.book(edit self, register: [NodeId] = [], remove: [NodeId] = []) -
   @free_spent_bookings()
   var booking = Booking(frame, @last_schedule(), flips, newcomers: register)
   if frame == @next_frame {
-    booking.flips = flip_all(@flips, flips)
+    booking.add_flips(@flips)
     booking.bring_in(edit @schedule, edit @flips, edit @waiting_since)
     @changed_at = frame
   } else if edit @bookings.last() is some(earlier) and earlier.frame == frame {
-    booking.flips = flip_all(earlier.flips, flips)
-    booking.carry_waits(earlier.schedule.nodes, earlier.waiting_since)
+    booking.add_flips(earlier.flips)
+    booking.carry_waits(earlier.schedule, earlier.waiting_since)
     earlier = booking
   } else {
     @bookings.push(booking)
@@ -272,9 +370,6 @@ fn Station.free_spent_bookings(edit self) {
   @spent = 0
 }
 
-// The frame of the next booked change.
-spec fn Station.next_change(self) -> Frame? { @bookings.get(@spent).map(booking => booking.frame) }
-
 // Runs the next frame, and returns its number. Then it brings in any change that's booked for the
 // frame after.
 pub fn Station.advance(edit self) -> Frame fails OutOfFrames {
@@ -287,19 +382,31 @@ pub fn Station.advance(edit self) -> Frame fails OutOfFrames {
     identical(self, old self)
   }
 
-  claim if (old self).next_change() != @next_frame {
+  // Each frame has the set that was booked for it, and only a booking changes the set.
+  claim @schedule.has_same_settings(old @schedule) and @last_covered == old @last_covered
+  claim every node: NodeId {
+    every frame: Frame {
+      if frame >= old @next_frame { @has_in(node, frame) == (old self).has_in(node, frame) }
+    }
+  }
+
+  claim if (old self).is_booked(@next_frame) {
+    @changed_at == @next_frame
+  } else {
     identical(@schedule, old @schedule) and @changed_at == old @changed_at
   }
 
-  claim if succeeds and (old self).frames_until_change() > 0 {
+  claim if succeeds and 0 < (old self).frames_until_change() < Int.max_value() {
     @frames_until_change() == (old self).frames_until_change() - 1
   }
 
   claim if succeeds { @assignment.owners == (old @schedule).owners_of(result) }
-  claim if succeeds and (old self).next_change() != @next_frame {
-    every node: NodeId {
-      if (old self).waiting_time(node) is some(before) {
-        @waiting_time(node) == if @assignment.owners.has(node) { 0 } else { before + 1 }
+  claim if succeeds {
+    every node in @schedule.nodes {
+      if (old self).is_booked_in(node, @next_frame) or @assignment.owners.has(node) {
+        @waiting_time(node) == 0
+      } else {
+        (old self).waiting_time(node) is some(before) and @waiting_time(node) == before + 1
       }
     }
   }
@@ -315,7 +422,12 @@ pub fn Station.advance(edit self) -> Frame fails OutOfFrames {
   }
 
   if edit @bookings.get(@spent) is some(booking) and booking.frame == @next_frame {
+    prove every since in @waiting_since { since > @changed_at }
     booking.bring_in(edit @schedule, edit @flips, edit @waiting_since)
+    prove every rank, since in @waiting_since {
+      @schedule.nodes.has(@schedule.nodes[rank]) and since > @changed_at
+    }
+
     @changed_at = @next_frame
     @spent += 1
   }
