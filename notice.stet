@@ -1,5 +1,7 @@
 // What a station tells its followers, and the bytes that carry it. README.md gives their layout.
 
+part proofs/notice
+
 import ./id_lists { ascends }
 import ./placement { NodeId }
 import ./rotation { Frame }
@@ -51,6 +53,8 @@ pub fn Notice.encode(self, network: Schedule) -> List<u8> {
 }
 
 fn Notice.words(self) -> List<u64> {
+  claim result == @layout()
+
   var words: List<u64> = [u64(@first), u64(@last)]
   match @start {
     :short(hash) => words.extend([short_kind, hash])
@@ -60,7 +64,9 @@ fn Notice.words(self) -> List<u64> {
     }
   }
 
-  for change in @changes {
+  for at, change in @changes {
+    invariant words == @head() + @changes[..at].flat_map(change_layout)
+
     words.push(u64(change.frame))
     put_ids(edit words, change.flips)
   }
@@ -85,10 +91,17 @@ pub fn decode(bytes: [u8], network: Schedule) -> Notice fails Invalid {
 // The tag only shows that the sender has the key, so this still checks all that a follower needs.
 fn parse(words: [u64]) -> Notice? {
   claim if result is some(told) { told.is_well_formed() }
+  claim every told: Notice {
+    if told.is_written_as(words) { result == told }
+  }
 
   if words.size < 4 or not (words[0] <= words[1] < u64(Int.max_value())) { return none }
   first = Int(words[0])
   last = Int(words[1])
+
+  prove every told: Notice {
+    if told.is_written_as(words) and told.start is :full(nodes) { has_ids_at(words, 3, nodes) }
+  }
 
   var at = 4
   start: Start = if words[2] == short_kind {
@@ -101,9 +114,32 @@ fn parse(words: [u64]) -> Notice? {
     return none
   }
 
+  prove every told: Notice {
+    if told.is_written_as(words) {
+      told.first == first and told.last == last and told.start == start and at == told.head().size
+    }
+  }
+
   var changes = List<Change>(), earliest = first
   while at < words.size {
     invariant first <= earliest <= last + 1 and are_well_formed(changes, first, earliest - 1)
+    invariant at <= words.size
+      and earliest == if changes.last() is some(change) { change.frame + 1 } else { first }
+    invariant every told: Notice {
+      if told.is_written_as(words) {
+        changes.size <= told.changes.size
+          and changes == told.changes[..changes.size]
+          and words[at..] == told.changes[changes.size..].flat_map(change_layout)
+      }
+    }
+
+    prove every told: Notice {
+      if told.is_written_as(words) {
+        changes.size < told.changes.size and is_next(told.changes[changes.size..], words, at)
+      }
+    } by {
+      first_change_is_next(told.changes[changes.size..], words, at)
+    }
 
     if not (u64(earliest) <= words[at] <= u64(last)) { return none }
     frame = Int(words[at])
@@ -120,6 +156,9 @@ fn parse(words: [u64]) -> Notice? {
 // Reads a count, and then that many ascending ids.
 fn ids_at(words: [u64], at: Size) -> List<NodeId>? {
   claim if result is some(ids) { ascends(ids) and at + ids.size < words.size }
+  claim every ids: List<NodeId> {
+    if ascends(ids) and has_ids_at(words, at, ids) { result == ids }
+  }
 
   count = try words.get(at)
   rest = words[at + 1..]
