@@ -14,6 +14,10 @@ pub type Start = short(u64) | full(List<NodeId>)
 
 pub data Notice { first: Frame, last: Frame, start: Start, changes: List<Change> }
 
+pub spec fn flips_at(changes: [Change], node: NodeId, frame: Int) -> Bool {
+  any change in changes { change.frame == frame and change.flips.has(node) }
+}
+
 pub spec fn Notice.is_well_formed(self) -> Bool {
   @first <= @last < Int.max_value()
     and (if @start is :full(nodes) { ascends(nodes) })

@@ -1,9 +1,11 @@
 // The base station: a schedule, a frame counter, how long each node has really waited, and the
 // changes that it has booked and told its followers of.
 
+part proofs/station
+
 import ./booking { Booking }
 import ./id_lists { ascends, flip, flip_all }
-import ./notice { Change, Notice, Start }
+import ./notice { Change, Notice, Start, flips_at }
 import ./placement { NodeId }
 import ./rotation { Frame }
 import ./schedule { Assignment, RosterError, Schedule }
@@ -50,6 +52,12 @@ pub type Station {
       } else {
         @bookings[at].follows(@bookings[at - 1].schedule, @bookings[at - 1].frame)
       }
+  }
+
+  claim if @fingerprint is some(hash) {
+    every start: Schedule {
+      if start.leads_to(@schedule, @flips) { hash == notice.fingerprint(start) }
+    }
   }
 
   // No wait spans two changes: when the set changes, every wait began after the last change.
@@ -327,19 +335,68 @@ pub fn Station.book(edit self, register: [NodeId] = [], remove: [NodeId] = []) -
   frame
 }
 
+// Whether a notice covers what the station has promised, and gives the nodes of each such frame.
+internal spec fn Station.is_told_by(self, told: Notice) -> Bool {
+  told.first == @next_frame
+    and told.last == @last_covered
+    and @starts_from(told.start)
+    and every node: NodeId {
+      every frame in told.first..=told.last {
+        @has_in(node, frame) == (@has_in(node, frame - 1) != flips_at(told.changes, node, frame))
+      }
+    }
+}
+
+internal spec fn Station.starts_from(self, start: Start) -> Bool {
+  match start {
+    :short(hash) => every earlier: Schedule {
+      if earlier.leads_to(@schedule, @flips) { hash == notice.fingerprint(earlier) }
+    }
+    :full(nodes) => ascends(nodes)
+      and every node: NodeId { nodes.has(node) == @has_in(node, @next_frame - 1) }
+  }
+}
+
+// Whether it differs from an earlier station only in having covered some frames.
+internal spec fn Station.has_covered(self, before: Station, frames: FrameCount) -> Bool {
+  @last_covered is some(last)
+    and last == max(min(@next_frame + frames, Int.max_value()) - 1, before.last_covered else 0)
+    and @bookings == before.bookings[before.spent..]
+    and @spent == 0
+    and identical(self, Station {
+      ..before,
+      last_covered: @last_covered,
+      bookings: @bookings,
+      spent: 0,
+      fingerprint: @fingerprint,
+    })
+}
+
 // Returns a notice to broadcast, for the followers that are in step. It covers `frames` frames from
 // the next on, or as far as an earlier notice did, and no change can be added to those.
 pub fn Station.short_notice(edit self, frames: FrameCount) -> List<u8> fails OutOfFrames {
+  claim fails == (old @next_frame == Int.max_value())
+  claim if fails { identical(self, old self) } else { @has_covered(old self, frames) }
+  claim if succeeds {
+    notice.decode(result, @schedule) returns told and told.start is :short(_) and @is_told_by(told)
+  }
+
   @cover(frames)
-  fingerprint = @fingerprint else notice.fingerprint(@schedule.flipped(@flips))
+  fingerprint = @fingerprint else @work_out_fingerprint()
   @fingerprint = fingerprint
-  @notice_from(:short(fingerprint)).encode(@schedule)
+  @notice_from(:short(fingerprint))
 }
 
 // The same, with the set too, so that any follower can start from it.
 pub fn Station.full_notice(edit self, frames: FrameCount) -> List<u8> fails OutOfFrames {
+  claim fails == (old @next_frame == Int.max_value())
+  claim if fails { identical(self, old self) } else { @has_covered(old self, frames) }
+  claim if succeeds {
+    notice.decode(result, @schedule) returns told and told.start is :full(_) and @is_told_by(told)
+  }
+
   @cover(frames)
-  @notice_from(:full(flip_all(@schedule.nodes, @flips))).encode(@schedule)
+  @notice_from(:full(flip_all(@schedule.nodes, @flips)))
 }
 
 fn Station.cover(edit self, frames: FrameCount) fails OutOfFrames {
@@ -349,20 +406,61 @@ fn Station.cover(edit self, frames: FrameCount) fails OutOfFrames {
   @free_spent_bookings()
 }
 
-fn Station.notice_from(self, take start: Start) -> Notice {
+fn Station.work_out_fingerprint(self) -> u64 {
+  claim @starts_from(:short(result))
+
+  earlier = @schedule.flipped(@flips)
+  prove every other: Schedule {
+    if other.leads_to(@schedule, @flips) { identical(other, earlier) }
+  } by {
+    schedule.history_leaves_no_trace(other, earlier)
+  }
+
+  notice.fingerprint(earlier)
+}
+
+fn Station.notice_from(self, take start: Start) -> List<u8> {
   require @frames_covered() > 0
+  proved require @starts_from(start)
+
+  claim notice.decode(result, @schedule) returns told
+    and told.start == old start
+    and @is_told_by(told)
 
   last = @last_covered else never
   var changes = List<Change>()
   if not @flips.is_empty() { changes.push(Change { frame: @next_frame, flips: @flips }) }
-  for booking in @bookings[@spent..] {
+  for at in @spent..@bookings.size {
+    invariant notice.are_well_formed(
+      changes,
+      @next_frame,
+      min(last, if at == @spent { @next_frame } else { @bookings[at - 1].frame }),
+    )
+    invariant every node: NodeId {
+      every frame: Int {
+        flips_at(changes, node, frame) == @flips_before(at, node, frame)
+      }
+    }
+
+    booking = @bookings[at]
     if booking.frame > last { break }
     if not booking.flips.is_empty() {
       changes.push(Change { frame: booking.frame, flips: booking.flips })
     }
   }
 
-  Notice { first: @next_frame, last, start, changes }
+  prove every node: NodeId {
+    every frame in @next_frame..=last {
+      @has_in(node, frame)
+        == (@has_in(node, frame - 1) != @flips_before(@bookings.size, node, frame))
+    }
+  } by {
+    flips_give_each_set(self, node, frame)
+  }
+
+  told = Notice { first: @next_frame, last, start, changes }
+  proof notice.reads_back(told, @schedule, @schedule)
+  told.encode(@schedule)
 }
 
 fn Station.free_spent_bookings(edit self) {
