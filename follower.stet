@@ -1,14 +1,16 @@
 // A node's end that learns the registered set from a station's notices.
 
-import ./notice { Change, Invalid, Notice }
+part proofs/follower
+
+import ./notice { Change, Invalid, Notice, flips_at }
 import ./placement { NodeId }
 import ./rotation { Frame, SlotCount }
 import ./schedule { Assignment, Key, Schedule }
 
 pub type Follower {
   pub readonly slot_count: SlotCount,
-  network: Schedule,  // It has no nodes.
-  cover: Cover?,      // That of the latest notice that was accepted.
+  internal readonly network: Schedule,  // It has no nodes.
+  cover: Cover?,                        // That of the latest notice that was accepted.
 }
   claim @network.slot_count == @slot_count and @network.nodes.is_empty()
   claim if @cover is some(cover) { cover.rosters[0].schedule.has_same_settings(@network) }
@@ -51,11 +53,77 @@ fn Roster.new(take schedule: Schedule) -> Roster {
 }
 
 pub fn Follower.new(key: Key, slot_count: SlotCount) -> Follower {
+  claim result.slot_count == slot_count
+    and result.network.has_same_settings(Schedule(key, slot_count))
+  claim every frame: Int { not result.reaches(frame) }
+
   Follower { slot_count, network: Schedule(key, slot_count), cover: none }
+}
+
+// Whether the latest notice that it accepted reaches as far as a frame.
+pub spec fn Follower.reaches(self, frame: Int) -> Bool {
+  @cover is some(cover) and frame <= cover.last
+}
+
+pub spec fn Follower.knows(self, frame: Int) -> Bool {
+  @cover is some(cover) and cover.first <= frame <= cover.last
+}
+
+// The schedule that it has for a frame. Outside its cover, that's the nearest one that it has.
+pub spec fn Follower.schedule_for(self, frame: Int) -> Schedule {
+  claim result.has_same_settings(@network)
+
+  cover = @cover else return @network
+  cover.rosters[cover.changes_by(frame)].schedule
+}
+
+// That schedule's fingerprint, or none before a full notice.
+internal spec fn Follower.fingerprint_for(self, frame: Int) -> u64? {
+  cover = try @cover
+  cover.rosters[cover.changes_by(frame)].fingerprint
+}
+
+// Whether it has the set that a notice starts from, as far as it can tell.
+internal spec fn Follower.can_follow(self, told: Notice) -> Bool {
+  if told.start is :short(fingerprint) { @fingerprint_for(told.first - 1) == fingerprint }
+}
+
+// Whether it knows just the frames of a notice, and their sets differ by that notice's changes.
+internal spec fn Follower.goes_by(self, told: Notice) -> Bool {
+  (every frame: Int { @knows(frame) == (told.first <= frame <= told.last) })
+    and every node: NodeId {
+      every frame: Frame {
+        @schedule_for(frame).nodes.has(node)
+          == (@schedule_for(frame - 1).nodes.has(node) != flips_at(told.changes, node, frame))
+      }
+    }
 }
 
 // Takes in a notice, or ignores one that reaches no further than the last that it accepted.
 pub fn Follower.hear(edit self, bytes: [u8]) -> Heard fails Invalid | OutOfStep {
+  claim identical(@network, old @network)
+  claim if fails or result == :ignored { identical(self, old self) }
+  claim if notice.decode(bytes, @network) returns told {
+    if (old self).reaches(told.last) {
+      succeeds and result == :ignored
+    } else if (old self).can_follow(told) {
+      succeeds and result == :accepted and @goes_by(told)
+    } else {
+      fails OutOfStep
+    }
+  } else {
+    fails Invalid
+  }
+
+  claim if succeeds and result == :accepted and notice.decode(bytes, @network) returns told {
+    match told.start {
+      :full(nodes) => every node: NodeId {
+        @schedule_for(told.first - 1).nodes.has(node) == nodes.has(node)
+      }
+      :short(_) => identical(@schedule_for(told.first - 1), (old self).schedule_for(told.first - 1))
+    }
+  }
+
   told = notice.decode(bytes, @network)
   if @cover is some(cover) and told.last <= cover.last { return :ignored }
 
@@ -80,6 +148,7 @@ pub fn Follower.hear(edit self, bytes: [u8]) -> Heard fails Invalid | OutOfStep 
     }
   }
 
+  proof changes_give_each_set(self, told)
   :accepted
 }
 
@@ -137,6 +206,9 @@ pub fn Follower.assign(self, frame: Frame, edit assignment: Assignment) fails Un
 
   claim never allocates
   claim never frees
+  claim succeeds == @knows(frame)
+  claim assignment.owners
+    == if succeeds { @schedule_for(frame).owners_of(frame) } else { old assignment.owners }
 
   @schedule_in(frame).assign(frame, edit assignment)
 }
@@ -144,10 +216,15 @@ pub fn Follower.assign(self, frame: Frame, edit assignment: Assignment) fails Un
 pub fn Follower.has_turn(self, node: NodeId, frame: Frame) -> Bool fails UnknownFrame {
   claim never allocates
   claim never frees
+  claim succeeds == @knows(frame)
+  claim if succeeds { result == @schedule_for(frame).has_turn(node, frame) }
 
   @schedule_in(frame).has_turn(node, frame)
 }
 
 pub fn Follower.owners_of(self, frame: Frame) -> List<NodeId?> fails UnknownFrame {
+  claim succeeds == @knows(frame)
+  claim if succeeds { result == @schedule_for(frame).owners_of(frame) }
+
   @schedule_in(frame).owners_of(frame)
 }

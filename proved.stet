@@ -4,9 +4,13 @@
 // The same line in uplink.stet only covers what that file imports.
 must be proved
 
+part proofs/proved
+
+import ./follower { Follower, Heard }
+import ./notice
 import ./placement { NodeId }
 import ./rotation { Frame }
-import ./schedule { Assignment, Schedule }
+import ./schedule { Assignment, Key, Schedule }
 import ./station { FrameCount, Station }
 
 // One end of the link, after any history at all.
@@ -112,6 +116,126 @@ pub fn waits_span_one_change(
     station.next_frame - frames >= old_set_began
       and frames <= old_longest_wait + longest_wait(station)
   )
+}
+
+// Whether a follower's sets are the station's, from the latest frame to the end of its own cover.
+spec fn tracks(follower: Follower, station: Station) -> Bool {
+  follower.network.has_same_settings(station.schedule) and every frame: Int {
+    if frame >= station.next_frame - 1 and follower.reaches(frame) {
+      station.last_covered is some(last) and frame <= last and every node: NodeId {
+        follower.schedule_for(frame).nodes.has(node) == station.has_in(node, frame)
+      }
+    }
+  }
+}
+
+// All that's taken on trust of the hash: if the set that a follower holds has the same fingerprint
+// as that of the station's latest frame, it's the same set.
+spec fn hash_is_sound_for(follower: Follower, station: Station) -> Bool {
+  held = follower.schedule_for(station.next_frame - 1)
+  if follower.fingerprint_for(station.next_frame - 1) is some(hash)
+      and station.starts_from(:short(hash)) {
+    every node: NodeId {
+      held.nodes.has(node) == station.has_in(node, station.next_frame - 1)
+    }
+  }
+}
+
+fn give_notice(edit station: Station, frames: FrameCount, is_full: Bool) -> List<u8> {
+  if is_full { station.full_notice(frames) } else { station.short_notice(frames) }
+}
+
+// Has a follower hear a new notice.
+fn tell(
+  edit station: Station,
+  edit follower: Follower,
+  frames: FrameCount,
+  is_full: Bool,
+) -> Heard {
+  spec is_in_step =
+    tracks(old follower, old station) and (old follower).reaches(old station.next_frame - 1)
+
+  proved require follower.network.has_same_settings(station.schedule)
+  proved require is_full or hash_is_sound_for(follower, station)
+
+  claim if (is_full or is_in_step) and old station.next_frame < Int.max_value() { succeeds }
+  claim if succeeds and (result == :accepted or is_in_step) { tracks(follower, station) }
+  claim if succeeds {
+    station.last_covered is some(last) and follower.reaches(last)
+  }
+
+  claim if succeeds and result == :ignored { identical(follower, old follower) }
+
+  bytes = give_notice(edit station, frames, is_full)
+
+  // Only the proof needs this, but a proof can't take it that such a call returns.
+  told = notice.decode(bytes, station.schedule)
+  prove station.is_told_by(told)
+  prove notice.decode(bytes, follower.network) == told
+  prove if is_in_step { tracks(follower, station) }
+  prove if is_in_step { follower.can_follow(told) }
+  if follower.hear(bytes) == :ignored { return :ignored }
+  proof notice_is_followed(follower, station, told)
+  :accepted
+}
+
+// Whatever a follower heard before, once it accepts a notice it works out each frame that it knows
+// as the station does, whatever the station is asked afterward.
+pub fn follower_agrees(
+  edit station: Station,
+  edit follower: Follower,
+  frames: FrameCount,
+  is_full: Bool,
+  requests: [Request],
+) -> Bool {
+  proved require follower.network.has_same_settings(station.schedule)
+  proved require is_full or hash_is_sound_for(follower, station)
+
+  claim result
+
+  heard = tell(edit station, edit follower, frames, is_full) catch _ { return true }
+  if heard == :ignored { return true }
+  for request in requests {
+    invariant tracks(follower, station)
+
+    frame = station.next_frame
+    spec before = station
+    ask(edit station, request)
+    if station.next_frame == frame { continue }
+    owners = follower.owners_of(frame) catch _ { continue }
+    proof schedule.history_leaves_no_trace(before.schedule, follower.schedule_for(frame))
+    if owners != station.assignment.owners { return false }
+  }
+
+  true
+}
+
+// The follower hears nothing of a request, even one for a notice.
+pub type Event = ask(Request) | tell_short(FrameCount) | tell_full(FrameCount)
+
+// A new follower that hears a full notice, and then notices that leave no frame uncovered, refuses
+// none of them.
+pub fn stays_in_step(edit station: Station, key: Key, frames: FrameCount, events: [Event]) {
+  proved require station.schedule.has_same_settings(Schedule(key, station.schedule.slot_count))
+
+  claim succeeds
+
+  if station.next_frame == Int.max_value() { return }
+  var follower = Follower(key, station.schedule.slot_count)
+  _ = tell(edit station, edit follower, frames, is_full: true)
+  var heard_to = station.last_covered else never
+  for event in events {
+    invariant tracks(follower, station) and follower.reaches(heard_to)
+
+    if station.next_frame - 1 > heard_to or station.next_frame == Int.max_value() { return }
+    match event {
+      :ask(request) => ask(edit station, request)
+      :tell_short(more) | :tell_full(more) => {
+        _ = tell(edit station, edit follower, more, is_full: event is :tell_full(_))
+        heard_to = station.last_covered else never
+      }
+    }
+  }
 }
 
 // Two nodes that each work out their own slot never transmit over each other.
