@@ -47,6 +47,8 @@ None.
   and "isn't registered" come before "too soon", and before a booking's running out of frames.
 - A node that's removed and registered again starts waiting from 0, even by two bookings for the same
   frame, as all nodes do at a new station.
+- A follower whose missed changes cancel out accepts a short notice.
+- A follower that doesn't know a frame leaves the assignment as it was.
 - An id that's repeated in the list given to a new schedule counts once.
 - Frame numbers don't wrap, as that would repeat the hops. `advance` fails at frame 2^63 - 1, and
   so does asking for a notice there.

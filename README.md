@@ -30,10 +30,11 @@ fn main() {
 }
 ```
 
-**Every end has to make a registration or a removal between the same two frames.** Telling the nodes
-about it, and keeping their frame numbers in step, is up to you. **A station can refuse a change that
-a node's schedule would accept, so only pass on those that it accepts.** demo/main.stet shows a
-change, and `stet build demo/main.stet -o tmp/demo` builds it.
+**Every end has to make a registration or a removal between the same two frames.** Over a lossy link,
+use [bookings and notices](#bookings-and-notices), which see to that. If you keep a plain schedule at
+each node instead, telling it is up to you, and **a station can refuse a change that a schedule would
+accept, so only pass on those that it accepts.** demo/main.stet shows such a change, and
+`stet build demo/main.stet -o tmp/demo` builds it. Either way, you keep the frame numbers in step.
 
 | Call | What it does |
 |-|-|
@@ -45,10 +46,94 @@ change, and `stet build demo/main.stet -o tmp/demo` builds it.
 | `schedule.preferred_slot(id, frame)` | The slot that a node asks for. |
 | `assignment.owners`, `slot_of(id)` | Each slot's owner, or one node's slot. |
 | `Station(schedule, first_frame)` | Adds a frame counter and waiting times. After a restart, pass the frame that the nodes have reached, as the default is 0. |
-| `station.register(id)`, `remove(id)` | As on a schedule, but a change that's otherwise valid fails with `TooSoon { frames_left }` if it comes too soon after the last. |
-| `station.frames_until_change()` | How many more frames must run first. It's 0 when a change would be accepted. |
-| `station.advance()` | Runs the next frame into `station.assignment`, and returns its number. |
+| `station.register(id)`, `remove(id)` | As on a schedule, but a change that's otherwise valid fails with `TooSoon { frames_left }` unless a booking would take effect at the next frame. |
+| `station.frames_until_change()` | How many more frames must run before a booking would take effect. It's 0 when a direct change would be accepted. |
+| `station.advance()` | Runs the next frame into `station.assignment`, and returns its number. Then it brings in any change that's booked for the frame after. |
 | `station.waiting_time(id)`, `waiting_times()` | Frames since a node's last slot, or since it was registered or the station was started, if that's later. |
+
+## Bookings and notices
+The operator books changes ahead, and the station broadcasts notices, each of which promises who is
+registered in some frames. A node keeps a `Follower`, which works out those frames and no others.
+
+```stet
+import radio/uplink { Follower, Key, Schedule, Station }
+
+fn main() {
+  key: Key = [42; 16]
+
+  // At the base station. Send a short notice often, and a full one now and then.
+  var station = Station(Schedule(key, slot_count: 2, nodes: [11, 12]))
+  full = station.full_notice(10)
+  joins_at = station.book(register: [13], remove: [12])  // That's frame 10.
+  short = station.short_notice(20)
+
+  // At node 13. It mustn't transmit in a frame that it doesn't know.
+  var follower = Follower(key, slot_count: 2)
+  for bytes in [full, short] {
+    _ = follower.hear(bytes) catch refusal { Console.print("{refusal}") }
+  }
+
+  has_turn = follower.has_turn(13, joins_at) catch _ { return }
+  if has_turn { Console.print("node 13 transmits in frame {joins_at}") }
+}
+```
+
+| Call | What it does |
+|-|-|
+| `station.book(register, remove)` | Books a change, and returns the frame at which it takes effect by itself. The ids are checked in order, against the set as earlier bookings leave it, and the first `RosterError` refuses them all. It fails with `OutOfFrames` if that frame could never run. |
+| `station.short_notice(frames)`, `full_notice(frames)` | Returns bytes to broadcast. They cover at least 1 frame, from the next on. Cover reaches as far as any earlier notice's, and stops at the last frame that can run, 2^63 − 2. |
+| `station.last_covered` | The last frame that any notice has covered, or none. |
+| `Follower(key, slot_count)` | A node's end. It knows no frame until it accepts a full notice. |
+| `follower.hear(bytes)` | Returns `:accepted`, or `:ignored` if the notice reaches no further than one that it accepted. It fails with `Invalid` if the bytes are damaged, or from another key or slot count. It fails with `OutOfStep` for a short notice if it has missed a change, or has had no full one. A refusal changes nothing. |
+| `follower.assign(frame, edit assignment)`, `has_turn(id, frame)`, `owners_of(frame)` | As on a schedule, for the frames that its latest accepted notice covers. For any other they fail with `UnknownFrame`. |
+
+A booking gets the earliest frame that hasn't run, isn't covered, isn't before an earlier booking's,
+and keeps to the [spacing rule](#how-long-a-node-waits). Bookings for the same frame are one change.
+**A notice can't be taken back, so a long cover holds off every change, even a removal.**
+
+**Restart a station past the last frame covered.** It knows nothing of earlier bookings or notices,
+so save `last_covered` before you broadcast a notice, and restart at a later frame. Followers stay in
+step if it restarts with the set that they last knew, and otherwise need a full notice.
+
+A booking takes time in proportion to the nodes, so put many ids in one: a million take 0.2 s. So do a
+full notice, a frame that brings in a change, and at each end, the first short notice that needs a new
+set. Other short notices take time in proportion to their size. So that no frame allocates, each
+change that's still to come holds a whole set: 16 bytes a node at the station, and 8 at a follower,
+which also keeps the set that its notice starts from.
+
+### A notice's bytes
+A notice is a row of words, each an unsigned 64-bit number in eight little-endian bytes. Its *starting
+set* is that of the frame before its first. If the station has run no frame, that's the set that it
+was made with.
+
+| Words | What they hold |
+|-|-|
+| 2 | The first frame covered, and the last. |
+| 1 | 0 for a short notice, or 1 for a full one. |
+| 1, if short | The starting set's fingerprint: H(`uplink set`, its ids in ascending order). |
+| 1 + n, if full | The starting set's size n, and then its ids in ascending order. |
+| 2 + k for each change | The frame at which it takes effect, a count k of at least 1, and k ids in ascending order. Each id is removed if it was registered in the frame before, and is otherwise registered. |
+| 1 | The tag: H(`uplink notice`, all the words before it). |
+
+The changes are those in the covered frames, in order, with at most one for a frame. Ids that cancel
+out are left out, and so is a change that has no others. A short notice thus has 40 bytes, plus 16 for
+each change and 8 for each of its ids. Bytes that break any of this are invalid, as is a last frame
+that's before the first or can't run.
+
+H(label, words) is SipHash-2-4, with the network's key, of the label in ASCII, padded with spaces to
+16 bytes, then the slot count as a word, and then the words. That's at least 24 bytes, and slots come
+from hashes of 16 and 17, so a notice says nothing about slots, as far as the hash is random. It
+doesn't hide ids, and anyone who has the key can make one.
+
+A follower accepts a short notice if the fingerprint is that of its own set for the frame before the
+notice's first. For a frame past its cover, it uses its last set.
+
+For example, take a key of 16 bytes of 42, two slots and nodes 1 to 5.
+
+| Notice | Words |
+|-|-|
+| Full, for frames 0 to 9 | 0, 9, 1, 5, 1, 2, 3, 4, 5, 0xafaa90cc58ae2ae2 |
+| Short, for frames 5 to 10, with node 6 joining at 10 | 5, 10, 0, 0xded457d0127213b6, 10, 1, 6, 0x2efb23ca5a849ae2 |
 
 ## How a frame is worked out
 1. **Rotation.** The ids, in ascending order, are cut into one team for each slot. The teams are as
@@ -84,7 +169,7 @@ equally likely, as far as the hash is random. The key doesn't hide which frames 
 A frame takes about 45 ns a slot on a server's core, as measured by bench/main.stet: 11 µs for 256
 slots and 10,000 nodes, and 85 ms for a million slots and ten million nodes. A registration or a
 removal takes time in proportion to the number of nodes, so pass a large set to `Schedule` at once: a
-million nodes take 50 ms that way, and three minutes one by one. `slot_of` searches the slots, so to
+million nodes take 50 ms that way, and minutes one by one. `slot_of` searches the slots, so to
 read a whole frame, use `owners`.
 
 ## How long a node waits
@@ -99,7 +184,8 @@ two frames count as one change.
 
 Such waits really occur. So that none spans a second change, **a station that has run a frame with
 its present set refuses changes until that set has stood for its bound.** There's no override, even
-for a removal. So keep your changes until `frames_until_change()` is 0, and make them together.
+for a removal. So book your changes, or keep them until `frames_until_change()` is 0 and make them
+together. A booked set has to stand for its bound too.
 
 A restarted station doesn't know when its set last changed. It accepts changes before its first
 frame, and then counts the set's bound from that frame. So a change that's made by restarting can add
@@ -109,13 +195,25 @@ up to another bound − 1 frames to a wait.
 These hold for every key, slot count, set and frame.
 - A slot has at most one owner, a node has at most one slot, and that is below the slot count.
 - Ends with the same key, slot count and set get the same assignment, whatever they did before. So
-  two such nodes that each work out their own slot never collide, and a node that makes the same
-  changes as its station, between the same frames, agrees with it on every frame.
+  two such nodes that each work out their own slot never collide, and if nothing is booked, a node
+  that makes the same changes as its station, between the same frames, agrees with it on every frame.
 - While the set stays the same, a registered node has a slot in any run of frames that's as long as
-  the bound. Whatever is asked of a running station, no wait spans more than one change, or is longer
-  than the table above says.
-- A station refuses a valid change exactly when its set has run a frame but not yet stood for its
-  bound, and then changes nothing. `frames_until_change` counts down the frames that are left.
+  the bound. Whatever is asked of a running station, bookings and notices included, no wait spans
+  more than one change, or is longer than the table above says.
+- A booking is refused exactly when an id is wrong or its frame could never run, and then changes
+  nothing. Otherwise it gets the earliest frame that the rule above allows, and changes the set from
+  that frame on, and no sooner.
+- A station refuses a valid direct change exactly when that earliest frame isn't the next, and then
+  changes nothing. `frames_until_change` counts down the frames that are left, if an Int holds them.
+- A notice covers the frames that it should, reads back as it was written, and gives the station's
+  set for each. A running station never changes the set of a covered frame.
+- Whatever a follower heard before, once it accepts a station's notice, it works out each frame that
+  it knows as that station does. For a short notice, this takes it that the follower's set and the
+  starting set don't differ and yet have the same fingerprint.
+- A follower knows just the frames of its latest accepted notice. A notice that it ignores or refuses
+  changes nothing.
+- A follower that starts from a full notice, and then hears notices in order that leave no frame
+  uncovered, refuses none of them.
 - Only registered nodes get slots, exactly when `has_turn` says so, and no slot is idle while a node
   waits.
 - A frame follows steps 1 to 5 exactly: the teams and their turns, what is hashed, who wins each
@@ -128,17 +226,19 @@ These hold for every key, slot count, set and frame.
 - Step 3's wait is the one that the station reports, once the node has had a slot since the last
   change or restart, or if there has been neither since frame 0. **For up to a bound's frames after
   a change, a node can lose a contest, or a turn, to one that has really waited less.**
-- `assign`, `has_turn`, `slot_of` and `advance` never allocate or free memory. The compiler checks
-  that in this package's native build, but not again in your program, or for JavaScript.
+- `assign`, `has_turn`, `slot_of` and `advance` never allocate or free memory, at a follower too, and
+  even at a change. The compiler checks that in this package's native build, but not again in your
+  program, or for JavaScript.
 - Every call ends, and none panics unless memory runs out or a check below fails.
 
-The proofs take std's `siphash` as it is. That the slots can't be predicted rests on SipHash and on
-the key's secrecy, and isn't proved. Nor can the package tell whether your ends really have the same
-key, set and frame number.
+The proofs take std's `siphash` as it is. That the slots can't be predicted, and that a notice can't
+be forged or give them away, rests on SipHash and on the key's secrecy, and isn't proved. Nor can the
+package tell whether your ends really have the same frame number, or plain schedules the same key and
+set.
 
 ## What's checked at run time
-An assignment's size, and the ranges of slot counts and frame numbers, are the caller's to get
-right. A wrong one panics.
+An assignment's size, and the ranges of slot counts, frame counts and frame numbers, are the caller's
+to get right. A wrong one panics.
 
 ## What's only tested
 - That the hash is standard SipHash-2-4, by one of its test vectors.
@@ -147,7 +247,13 @@ right. A wrong one panics.
   preferences and draws, for three networks of up to five slots. With the real hash, it's sampled
   over frames and over keys at such sizes, and for the gaps between the last three of 256 nodes.
 - That a frame's time stays in proportion to its slots, at a million slots (test/large.stet).
-- Which error a refused change gives, and the number in a `TooSoon`.
+- That short notices and a follower's frames stay fast at a million nodes (test/large_notices.stet).
+- Which error a refused direct change gives, which id a refused booking names, and the number in a
+  `TooSoon`.
+- A notice's exact bytes and its size, and that one which is damaged or from another network is
+  invalid.
+- That a follower which has missed no change accepts a short notice after a gap or a restart.
 
 In case a claim misstates a rule, frames are also compared with a plain model (model.tests), at up
-to 257 slots and up to the last frame that a station can run.
+to 257 slots and up to the last frame that a station can run. Bookings, notices and followers are
+compared with another (plan_model.tests), with notices lost, late and repeated.
