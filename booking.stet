@@ -65,7 +65,6 @@ pub fn Booking.new(
   schedule = before.flipped(flips)
   var waiting_since = List<Frame>.filled(schedule.nodes.size, 0)
   for at, node in newcomers {
-    invariant waiting_since.size == schedule.nodes.size
     invariant every rank, since in waiting_since {
       since == if newcomers[..at].has(schedule.nodes[rank]) { frame } else { 0 }
     }
@@ -100,8 +99,6 @@ pub fn Booking.carry_waits(edit self, before: Schedule, waiting_since: [Frame]) 
 
   var earlier = 0
   for rank, node in @schedule.nodes {
-    invariant 0 <= earlier <= before.nodes.size
-    invariant @waiting_since.size == @schedule.nodes.size
     invariant earlier == 0 or (rank > 0 and before.nodes[earlier - 1] < @schedule.nodes[rank - 1])
     invariant every at, since in @waiting_since {
       since
@@ -112,12 +109,7 @@ pub fn Booking.carry_waits(edit self, before: Schedule, waiting_since: [Frame]) 
         }
     }
 
-    while earlier < before.nodes.size and before.nodes[earlier] < node {
-      invariant 0 <= earlier <= before.nodes.size
-      invariant earlier == 0 or before.nodes[earlier - 1] < node
-
-      earlier += 1
-    }
+    while earlier < before.nodes.size and before.nodes[earlier] < node { earlier += 1 }
 
     if earlier < before.nodes.size and before.nodes[earlier] == node {
       @waiting_since[rank] = max(@waiting_since[rank], waiting_since[earlier])

@@ -15,7 +15,6 @@ pub fn flip_all(ids: [NodeId], flips: [NodeId]) -> List<NodeId> {
   var merged = List<NodeId>(), i = 0, j = 0
   merged.reserve_exact(ids.size + flips.size)
   while i < ids.size or j < flips.size {
-    invariant 0 <= i <= ids.size and 0 <= j <= flips.size and ascends(merged)
     invariant every node in merged + ids[..i] + flips[..j] {
       (i == ids.size or node < ids[i]) and (j == flips.size or node < flips[j])
     }

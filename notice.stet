@@ -68,9 +68,7 @@ fn Notice.words(self) -> List<u64> {
     }
   }
 
-  for at, change in @changes {
-    invariant words == @head() + @changes[..at].flat_map(change_layout)
-
+  for change in @changes {
     words.push(u64(change.frame))
     put_ids(edit words, change.flips)
   }
@@ -103,10 +101,6 @@ fn parse(words: [u64]) -> Notice? {
   first = Int(words[0])
   last = Int(words[1])
 
-  prove every told: Notice {
-    if told.is_written_as(words) and told.start is :full(nodes) { has_ids_at(words, 3, nodes) }
-  }
-
   var at = 4
   start: Start = if words[2] == short_kind {
     :short(words[3])
@@ -118,15 +112,8 @@ fn parse(words: [u64]) -> Notice? {
     return none
   }
 
-  prove every told: Notice {
-    if told.is_written_as(words) {
-      told.first == first and told.last == last and told.start == start and at == told.head().size
-    }
-  }
-
   var changes = List<Change>(), earliest = first
   while at < words.size {
-    invariant first <= earliest <= last + 1 and are_well_formed(changes, first, earliest - 1)
     invariant at <= words.size
       and earliest == if changes.last() is some(change) { change.frame + 1 } else { first }
     invariant every told: Notice {

@@ -172,7 +172,6 @@ fn tell(
   told = notice.decode(bytes, station.schedule)
   prove station.is_told_by(told)
   prove notice.decode(bytes, follower.network) == told
-  prove if is_in_step { tracks(follower, station) }
   prove if is_in_step { follower.can_follow(told) }
   if follower.hear(bytes) == :ignored { return :ignored }
   proof notice_is_followed(follower, station, told)

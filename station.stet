@@ -454,8 +454,6 @@ fn Station.notice_from(self, take start: Start) -> List<u8> {
       @has_in(node, frame)
         == (@has_in(node, frame - 1) != @flips_before(@bookings.size, node, frame))
     }
-  } by {
-    flips_give_each_set(self, node, frame)
   }
 
   told = Notice { first: @next_frame, last, start, changes }

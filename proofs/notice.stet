@@ -38,10 +38,6 @@ proof fn first_change_is_next(changes: [Change], words: [u64], at: Int) {
   require 0 <= at < words.size, words[at..] == changes.flat_map(change_layout)
 
   claim is_next(changes, words, at)
-
-  prove changes.size > 0
-  prove changes == [changes[0]] + changes[1..]
-  prove words[at..] == change_layout(changes[0]) + changes[1..].flat_map(change_layout)
 }
 
 // Any end with the same key and slot count reads the notice that was written.

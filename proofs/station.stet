@@ -1,4 +1,4 @@
-// Why the flips that a station tells of give the nodes of each frame.
+// The flips that a station tells of, which give the nodes of each frame.
 
 part of station
 
@@ -7,11 +7,4 @@ spec fn Station.flips_before(self, end: Int, node: NodeId, frame: Int) -> Bool {
   (frame == @next_frame and @flips.has(node)) or any at in @spent..min(end, @bookings.size) {
     @bookings[at].frame == frame and @bookings[at].flips.has(node)
   }
-}
-
-proof fn flips_give_each_set(station: Station, node: NodeId, frame: Int) {
-  require frame >= station.next_frame
-
-  claim station.has_in(node, frame)
-    == (station.has_in(node, frame - 1) != station.flips_before(station.bookings.size, node, frame))
 }
