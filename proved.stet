@@ -70,6 +70,14 @@ pub type Request =
   | advance
 
 fn ask(edit station: Station, request: Request) {
+  // A wait goes on from where it began, or starts afresh.
+  claim every node: NodeId {
+    if station.waiting_time(node) is some(frames) and frames > 0 {
+      (old station).waiting_time(node) is some(before)
+        and station.next_frame - frames == old station.next_frame - before
+    }
+  }
+
   match request {
     :register(node) => station.register(node) catch _ {}
     :remove(node) => station.remove(node) catch _ {}

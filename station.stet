@@ -312,6 +312,12 @@ pub fn Station.book(edit self, register: [NodeId] = [], remove: [NodeId] = []) -
     }
   }
 
+  claim every node: NodeId {
+    every frame: Frame {
+      frame == due or @is_booked_in(node, frame) == (old self).is_booked_in(node, frame)
+    }
+  }
+
   flips = @last_schedule().flips_for(register, remove)
   frames_left = @frames_until_change()
   if frames_left >= Int.max_value() - @next_frame { fail OutOfFrames {} }
@@ -324,6 +330,12 @@ pub fn Station.book(edit self, register: [NodeId] = [], remove: [NodeId] = []) -
     booking.add_flips(@flips)
     booking.bring_in(edit @schedule, edit @flips, edit @waiting_since)
     @changed_at = frame
+
+    // So the set that a notice starts from is the same, and its fingerprint is still good.
+    prove every node: NodeId {
+      (@schedule.nodes.has(node) != @flips.has(node))
+        == ((old @schedule.nodes).has(node) != (old @flips).has(node))
+    }
   } else if edit @bookings.last() is some(earlier) and earlier.frame == frame {
     booking.add_flips(earlier.flips)
     booking.carry_waits(earlier.schedule, earlier.waiting_since)
@@ -483,6 +495,12 @@ pub fn Station.advance(edit self) -> Frame fails OutOfFrames {
   claim every node: NodeId {
     every frame: Frame {
       if frame >= old @next_frame { @has_in(node, frame) == (old self).has_in(node, frame) }
+    }
+  }
+
+  claim every node: NodeId {
+    every frame: Frame {
+      frame == @next_frame or @is_booked_in(node, frame) == (old self).is_booked_in(node, frame)
     }
   }
 
