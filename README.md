@@ -95,11 +95,13 @@ and keeps to the [spacing rule](#how-long-a-node-waits). Bookings for the same f
 so save `last_covered` before you broadcast a notice, and restart at a later frame. Followers stay in
 step if it restarts with the set that they last knew, and otherwise need a full notice.
 
-A booking takes time in proportion to the nodes, so put many ids in one: a million take 0.2 s. So do a
-full notice, a frame that brings in a change, and at each end, the first short notice that needs a new
-set. Other short notices take time in proportion to their size. So that no frame allocates, each
-change that's still to come holds a whole set: 16 bytes a node at the station, and 8 at a follower,
-which also keeps the set that its notice starts from.
+A booking takes time in proportion to the nodes, so put many ids in one: a million take 0.2 s. A full
+notice and a station's frame that brings in a change take such time too, as does the first short
+notice that needs a new set, at each end. Other short notices take time in proportion to their size.
+
+So that no frame allocates, each change that's still to come holds a whole set. That's 16 bytes a node
+at the station, which frees them at its first booking or notice after the change. It's 8 at a
+follower, which also keeps the set that its notice starts from.
 
 ### A notice's bytes
 A notice is a row of words, each an unsigned 64-bit number in eight little-endian bytes. Its *starting
