@@ -1,7 +1,13 @@
 # Notes
 
 ## Open questions about the spec
-None.
+- **Should a change that a notice has covered be cancellable?** The ticket on cancelling only refuses
+  a frame with nothing booked. But followers that heard the notice would still make the change, and
+  transmit over other nodes. So rules 9 and 10 win, and such a cancellation fails as "already
+  covered". If the change's ids all cancel out, no set changes, and it can still be cancelled.
+- **Should a later change move up when an earlier one is cancelled?** That can only arise for a
+  covered change whose ids all cancel out. The later one stays at the frame that its booking
+  answered with, though it might have got an earlier one had the first never been booked.
 
 ## Rules that must always hold
 1. No two nodes are given the same slot in a frame, and no node is given two.
@@ -28,7 +34,10 @@ None.
     sound.
 11. A follower that starts from a full notice, and then hears notices in order that leave no frame
     uncovered, is never out of step.
-12. A booking or a notice that's refused changes nothing.
+12. A booking, a cancellation or a notice that's refused changes nothing.
+13. After a cancellation, a station goes on exactly as if the bookings for that frame had never been
+    made, in its frames, waiting times, frames left, later bookings and notices. Changes that are
+    booked for other frames stay at those frames.
 
 ## Other rules
 - The spec's "fair rotation" is that a frame admits only as many nodes as it has slots, from those
@@ -43,6 +52,7 @@ None.
 - Changes that cancel out between two frames still count as a change, booked or not, so the set has
   to stand for its bound again. A notice leaves them out.
 - A booking with no ids isn't a change. It only answers with the frame that a booking would get.
+- A change that has been brought in fails to cancel as "nothing booked", even if its frame is covered.
 - A direct change is checked against the present set, and not the booked one. "Already registered"
   and "isn't registered" come before "too soon", and before a booking's running out of frames.
 - A node that's removed and registered again starts waiting from 0, even by two bookings for the same
