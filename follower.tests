@@ -1,5 +1,5 @@
 import ./plan_model { Plan }
-import ./station { Station, TooSoon }
+import ./station { AlreadyCovered, Cancelled, Station, TooSoon }
 
 const key = [u8(42); 16]
 
@@ -159,6 +159,63 @@ test "a follower that hears one notice in 200 agrees on every frame, and no wait
   }
 
   expect booked == List.filled_by(81, n => 200 + 63 * n)
+}
+
+test "a cancellation leaves an earlier change, and no trace in a notice" {
+  var station = small_station()
+  var follower = follower_of(station.full_notice(10))
+  expect station.book(register: [6]) == 10
+  expect follower.hear(station.short_notice(11)) == :accepted
+  var booked_once = copy station
+  expect station.book(register: [7], remove: [6]) == 13
+  expect station.cancel(13) == Cancelled { registered: [7], removed: [6] }
+  expect station.book(register: [6]) fails :already_registered(6)
+
+  short = station.short_notice(20)
+  expect short == booked_once.short_notice(20)
+  expect follower.hear(short) == :accepted
+  run_through(edit station, 10)
+  expect follower.owners_of(10) == [5, 2] and station.assignment.owners == [5, 2]
+  run_through(edit station, 14)
+  expect follower.owners_of(14) == [6, 3] and station.assignment.owners == [6, 3]
+}
+
+test "a follower that has heard of a change still agrees after an attempt to cancel it" {
+  scene = after_frame_4()
+  var station = copy scene.station, follower = follower_of(scene.full)
+  expect follower.hear(scene.short) == :accepted
+  expect station.cancel(10) fails AlreadyCovered { frame: 10 }
+  run_through(edit station, 10)
+  expect follower.owners_of(10) == station.assignment.owners
+}
+
+test "a follower that misses the change booked in place of a cancelled one is out of step" {
+  var station = Station(Schedule(key, 16, List.filled_by(1000, n => u64(n + 1))))
+  var a = Follower(key, 16), b = Follower(key, 16)
+  full = station.full_notice(100)
+  expect a.hear(full) == :accepted and b.hear(full) == :accepted
+
+  // The last id is the word before the tag.
+  expect full.le64(full.size - 16) == 1000
+  for bit in 0..64 {
+    var damaged = copy full
+    damaged[full.size - 16 + bit / 8] ^= u8(1) << (bit % 8)
+    expect a.hear(damaged) fails Invalid {}
+  }
+
+  expect station.book(remove: [1000]) == 100
+  expect station.cancel(100) == Cancelled { registered: [], removed: [1000] }
+  expect station.book(remove: [999]) == 100
+  expect a.hear(station.short_notice(101)) == :accepted
+  for frame in 0..=100 {
+    expect station.advance() == frame
+    expect a.owners_of(frame) == station.assignment.owners
+  }
+
+  expect station.schedule.nodes.has(1000) and not station.schedule.nodes.has(999)
+  short = station.short_notice(10)
+  expect a.hear(short) == :accepted
+  expect b.hear(short) fails OutOfStep {}
 }
 
 type FewSlots = Int where 1 <= it <= 3

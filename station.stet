@@ -94,6 +94,23 @@ OutOfFrames is Shown {
   fn text(self) -> Text { "the frame numbers have run out" }
 }
 
+// The ids that a cancelled change would have registered and removed, each in ascending order.
+pub data Cancelled { registered: List<NodeId>, removed: List<NodeId> }
+
+// No change is waiting for the frame: none was booked, or it has been cancelled or brought in.
+pub data NothingBooked { frame: Frame }
+
+NothingBooked is Shown {
+  fn text(self) -> Text { "nothing is booked for frame {@frame}" }
+}
+
+// A notice has told of the frame's change, so followers would make it even if the station didn't.
+pub data AlreadyCovered { frame: Frame }
+
+AlreadyCovered is Shown {
+  fn text(self) -> Text { "a notice has already covered the change at frame {@frame}" }
+}
+
 // A station that restarts must carry on from the frame number that its nodes have reached.
 pub fn Station.new(take schedule: Schedule, first_frame: Frame = 0) -> Station {
   claim identical(result.schedule, old schedule)
@@ -345,6 +362,23 @@ pub fn Station.book(edit self, register: [NodeId] = [], remove: [NodeId] = []) -
   }
 
   frame
+}
+
+// Cancels all the bookings for a frame, unless a notice has told of their change.
+pub fn Station.cancel(edit self, frame: Frame) -> Cancelled fails NothingBooked | AlreadyCovered {
+  at = @bookings.find_where(booking => booking.frame == frame) else fail NothingBooked { frame }
+  if at < @spent { fail NothingBooked { frame } }
+
+  // Notices leave out a change whose ids all cancel out, so that one can go even if it's covered.
+  is_covered = frame - @next_frame < @frames_covered()
+  if is_covered and not @bookings[at].flips.is_empty() { fail AlreadyCovered { frame } }
+
+  // Only a covered change has others after it, so no later booking's set depends on this one.
+  booking = @bookings.remove(at)
+  Cancelled {
+    registered: booking.flips.filter(node => booking.schedule.rank_of(node) is not none),
+    removed: booking.flips.filter(node => booking.schedule.rank_of(node) is none),
+  }
 }
 
 // Whether a notice covers what the station has promised, and gives the nodes of each such frame.

@@ -414,3 +414,101 @@ test "the frames left don't overflow after a booking for the very last frame" {
   expect station.register(7) fails TooSoon { frames_left: end }
   expect station.book(register: [7]) fails OutOfFrames {}
 }
+
+test "a cancellation takes all the bookings for its frame, and they hold off no other change" {
+  var station = small_station()
+  run(edit station, 1)
+  expect station.book(register: [6]) == 3 and station.book(remove: [1]) == 3
+  expect station.cancel(3) == Cancelled { registered: [6], removed: [1] }
+  expect station.cancel(3) fails NothingBooked { frame: 3 }
+  run(edit station, 2)
+  expect waits_of(station) == [(1, 0), (2, 1), (3, 2), (4, 1), (5, 0)]
+  expect station.advance() == 3 and station.assignment.owners == [2, 3]
+  expect station.register(6) succeeds
+}
+
+test "only a change that's still waiting can be cancelled" {
+  var station = small_station()
+  run(edit station, 1)
+  expect station.book(register: [6]) == 3
+  before = copy station
+  for frame in [0, 1, 2, 4, Int.max_value()] {
+    expect station.cancel(frame) fails NothingBooked { frame }
+  }
+
+  expect station == before
+  run(edit station, 2)
+  expect station.cancel(3) fails NothingBooked { frame: 3 }
+  expect station.schedule.nodes.has(6)
+}
+
+test "a change for the next frame has been brought in, whether it's booked or direct" {
+  var station = small_station()
+  if each(true, false) { expect station.book(register: [6]) == 0 } else { station.register(6) }
+  if each(true, false) { _ = station.short_notice(5) }
+  expect station.cancel(0) fails NothingBooked { frame: 0 }
+  expect station.schedule.nodes.has(6)
+}
+
+test "a cancelled change whose ids cancel out restarts no wait, and holds off no other" {
+  var station = small_station()
+  run(edit station, 1)
+  expect station.book(remove: [3]) == 3 and station.book(register: [3]) == 3
+
+  // A notice leaves such a change out, so it makes no difference whether one has covered it.
+  if each(false, true) { _ = station.short_notice(3) }
+  var uncancelled = copy station
+  expect station.cancel(3) == Cancelled { registered: [], removed: [] }
+  run(edit station, 2)
+  run(edit uncancelled, 2)
+  expect station.waiting_time(3) == 2 and uncancelled.waiting_time(3) == 0
+  run(edit station, 1)
+  run(edit uncancelled, 1)
+  expect station.frames_until_change() == 0 and uncancelled.frames_until_change() == 2
+}
+
+test "a cancellation answers in ascending order, without the ids that cancel out" {
+  var station = small_station()
+  run(edit station, 1)
+  expect station.book(register: [9, 7, 8], remove: [8, 4, 2]) == 3
+  expect station.cancel(3) == Cancelled { registered: [7, 9], removed: [2, 4] }
+  expect station.book(register: [7]) == 3
+}
+
+test "a booking with no ids leaves nothing to cancel" {
+  var station = small_station()
+  run(edit station, 1)
+  expect station.cancel(station.book()) fails NothingBooked { frame: 3 }
+}
+
+test "a change can be cancelled until a notice covers its frame" {
+  var station = small_station()
+  run(edit station, 1)
+  expect station.book(register: [6]) == 3
+  _ = station.short_notice(2)
+  var just_in_time = copy station
+  expect just_in_time.cancel(3) succeeds
+
+  _ = station.short_notice(each(3, 4, Int.max_value()))
+  before = copy station
+  expect station.cancel(3) fails AlreadyCovered { frame: 3 }
+  expect station.cancel(2) fails NothingBooked { frame: 2 }
+  expect station == before
+}
+
+test "a later change keeps its frame when a covered one whose ids cancel out is cancelled" {
+  var station = small_station()
+  run(edit station, 1)
+  expect station.book(register: [6], remove: [6]) == 3
+  _ = station.short_notice(3)
+  expect station.book(register: [7]) == 6
+  expect station.cancel(3) == Cancelled { registered: [], removed: [] }
+  expect station.book(remove: [1]) == 6
+  run(edit station, 4)
+  expect station.schedule.nodes == [1, 2, 3, 4, 5] and station.changed_at == 0
+  run(edit station, 1)
+  expect station.schedule.nodes == [2, 3, 4, 5, 7] and station.changed_at == 6
+}
+
+expect "{NothingBooked { frame: 3 }}" == "nothing is booked for frame 3"
+expect "{AlreadyCovered { frame: 3 }}" == "a notice has already covered the change at frame 3"

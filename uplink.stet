@@ -14,7 +14,9 @@ import ./rotation
 import ./schedule
 import ./station
 
+pub type AlreadyCovered = station.AlreadyCovered
 pub type Assignment = schedule.Assignment
+pub type Cancelled = station.Cancelled
 pub type Follower = follower.Follower
 pub type Frame = rotation.Frame
 pub type FrameCount = station.FrameCount
@@ -22,6 +24,7 @@ pub type Heard = follower.Heard
 pub type Invalid = notice.Invalid
 pub type Key = schedule.Key
 pub type NodeId = placement.NodeId
+pub type NothingBooked = station.NothingBooked
 pub type OutOfFrames = station.OutOfFrames
 pub type OutOfStep = follower.OutOfStep
 pub type RosterError = schedule.RosterError
