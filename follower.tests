@@ -1,5 +1,5 @@
 import ./plan_model { Plan }
-import ./station { AlreadyCovered, Cancelled, Station, TooSoon }
+import ./station { AlreadyCovered, Cancelled, NothingBooked, Station, TooSoon }
 
 const key = [u8(42); 16]
 
@@ -220,12 +220,15 @@ test "a follower that misses the change booked in place of a cancelled one is ou
 
 type FewSlots = Int where 1 <= it <= 3
 type FewFrames = Int where 1 <= it <= 8
+type ChangesBack = Int where 0 <= it <= 2
 type SmallId = u8 where it < 8  // With few ids, steps often name the same node.
 
-// A direct change or a booking flips its nodes, and `hear` counts back from the latest notice.
+// A direct change or a booking flips its nodes. `cancel` counts back from the latest change, and
+// `hear` from the latest notice.
 type Step =
   | direct(SmallId)
   | book(SmallId, SmallId)
+  | cancel(ChangesBack)
   | run(FewFrames)
   | short(FewFrames)
   | full(FewFrames)
@@ -305,6 +308,23 @@ fn World.book(edit self, a: NodeId, b: NodeId) {
   expect @station.book(register, remove) == @plan.book(register, remove)
 }
 
+// If there haven't been that many changes, it tries the frame that a booking would get.
+fn World.cancel(edit self, back: Int) {
+  frames = Set.of(@plan.log.map(entry => entry.frame)).keys()
+  frame = frames.get(frames.size - 1 - back) else @plan.earliest()
+  before = copy @station
+  match @plan.cancel(frame) {
+    :cancelled(registered, removed) => {
+      expect @station.cancel(frame) == Cancelled { registered, removed }
+      return
+    }
+    :nothing_booked => expect @station.cancel(frame) fails NothingBooked { frame }
+    :already_covered => expect @station.cancel(frame) fails AlreadyCovered { frame }
+  }
+
+  expect @station == before
+}
+
 fn World.run_frame(edit self) {
   frame = @station.advance()
   owners = Schedule(key, @plan.slots, @plan.nodes_in(frame)).owners_of(frame)
@@ -357,6 +377,7 @@ test "whatever is asked, and whatever is lost, late or repeated, all ends follow
     match step {
       :direct(node) => world.change_directly(node)
       :book(a, b) => world.book(a, b)
+      :cancel(back) => world.cancel(back)
       :run(frames) => for _ in 0..frames { world.run_frame() }
       :short(frames) => world.give_notice(frames, is_full: false)
       :full(frames) => world.give_notice(frames, is_full: true)

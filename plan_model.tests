@@ -1,6 +1,6 @@
-// A slow, plain version of bookings and cover, written from the ticket's words. It logs each
-// registration and removal with its frame, and replays the log to answer anything. It calls nothing
-// of the package's.
+// A slow, plain version of bookings, cancellations and cover, written from the tickets' words. It
+// logs each registration and removal with its frame, and replays the log to answer anything. It
+// calls nothing of the package's.
 
 pub data Entry { frame: Int, node: u64, joins: Bool }
 
@@ -39,6 +39,22 @@ pub fn Plan.book(edit self, register: [u64], remove: [u64]) -> Int {
   for node in register { @log.push(Entry { frame, node, joins: true }) }
   for node in remove { @log.push(Entry { frame, node, joins: false }) }
   frame
+}
+
+pub type Outcome = cancelled(List<u64>, List<u64>) | nothing_booked | already_covered
+
+// Forgets a frame's bookings, unless that would change who is registered in a covered frame.
+pub fn Plan.cancel(edit self, frame: Int) -> Outcome {
+  if frame <= @next_frame or @entries(frame, frame).is_empty() { return :nothing_booked }
+  without = Plan { ..self, log: @log.filter(entry => entry.frame != frame) }
+  for covered in 0..=@last_covered {
+    if without.nodes_in(covered) != @nodes_in(covered) { return :already_covered }
+  }
+
+  booked = @nodes_in(frame)
+  @log = without.log
+  left = @nodes_in(frame)
+  :cancelled(booked.filter(node => not left.has(node)), left.filter(node => not booked.has(node)))
 }
 
 pub fn Plan.cover(edit self, frames: Int) {

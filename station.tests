@@ -512,3 +512,37 @@ test "a later change keeps its frame when a covered one whose ids cancel out is 
 
 expect "{NothingBooked { frame: 3 }}" == "nothing is booked for frame 3"
 expect "{AlreadyCovered { frame: 3 }}" == "a notice has already covered the change at frame 3"
+
+// Runs a frame or gives a notice, and returns all that can be seen of it.
+fn go_on(edit station: Station, step: Int) -> (List<u8>, List<NodeId?>, List<Wait>, Int) {
+  var bytes = List<u8>()
+  match step {
+    0 => run(edit station, 1)
+    1 => bytes = station.short_notice(1)
+    else => bytes = station.full_notice(2)
+  }
+
+  (bytes, station.assignment.owners, station.waiting_times(), station.frames_until_change())
+}
+
+test "after frames, notices and an earlier change, a cancelled one still leaves no trace" {
+  // Node 6 comes in at frame 5, and the set then has to stand until frame 11.
+  var station = Station(Schedule(key, 1, [1, 2, 3, 4, 5]))
+  run(edit station, 3)
+  expect station.book(register: [6]) == 5
+  _ = station.short_notice(3)
+  var twin = copy station
+  for node in [u64(6), 3, 7, 3] {
+    is_in = station.last_schedule().nodes.has(node)
+    frame = if is_in { station.book(remove: [node]) } else { station.book(register: [node]) }
+    expect frame == 11
+    step = each(0..3)
+    expect go_on(edit station, step) == go_on(edit twin, step)
+  }
+
+  expect station.cancel(11) == Cancelled { registered: [7], removed: [6] }
+  if each(false, true) { expect station.book(remove: [2]) == twin.book(remove: [2]) }
+  for step in 0..45 {
+    expect go_on(edit station, step % 3) == go_on(edit twin, step % 3)
+  }
+}

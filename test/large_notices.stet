@@ -1,8 +1,8 @@
-// Runs a million nodes through bookings and notices in a built program. No claim limits their time,
-// so this is what notices if a frame or a short notice starts to take time in proportion to the
-// nodes.
+// Runs a million nodes through bookings, cancellations and notices in a built program. No claim
+// limits their time, so this is what notices if a frame or a short notice starts to take time in
+// proportion to the nodes.
 
-import uplink { Assignment, Follower, Key, NodeId, Schedule, Station }
+import uplink { Assignment, Cancelled, Follower, Key, NodeId, Schedule, Station }
 
 const key: Key = [42; 16]
 const slot_count = 256
@@ -51,6 +51,15 @@ fn main() {
   insist(follower.hear(station.full_notice(1)) == :accepted, "the full notice was ignored")
   _ = station.advance()
   in_time("a quiet run", () => run(edit station, edit follower, cover: 1, most_bytes: 48))
+
+  // A mistake that would replace every node. A notice first keeps it out of the next frame.
+  _ = station.short_notice(1)
+  strangers = List.filled_by(node_count, n => scattered_id(node_count + n))
+  mistake = station.book(register: strangers, remove: nodes)
+  expected = Cancelled { registered: strangers.sorted(), removed: nodes.sorted() }
+  in_time("cancelling two million ids", () => {
+    insist(station.cancel(mistake) == expected, "the cancellation gave the wrong ids")
+  })
 
   // Each of these changes is repeated in thousands of notices, and mustn't be worked out for each.
   for n in 0..3 {
