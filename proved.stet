@@ -65,6 +65,7 @@ pub type Request =
   | register(NodeId)
   | remove(NodeId)
   | book(List<NodeId>, List<NodeId>)
+  | cancel(Frame)
   | short_notice(FrameCount)
   | full_notice(FrameCount)
   | advance
@@ -82,10 +83,29 @@ fn ask(edit station: Station, request: Request) {
     :register(node) => station.register(node) catch _ {}
     :remove(node) => station.remove(node) catch _ {}
     :book(register, remove) => _ = station.book(register, remove) catch _ {}
+    :cancel(frame) => _ = station.cancel(frame) catch _ {}
     :short_notice(frames) => _ = station.short_notice(frames) catch _ {}
     :full_notice(frames) => _ = station.full_notice(frames) catch _ {}
     :advance => _ = station.advance() catch _ {}
   }
+}
+
+// Bookings that make a new change, and are then cancelled, leave a station as it was.
+pub fn cancelling_undoes(edit station: Station, bookings: [(List<NodeId>, List<NodeId>)]) {
+  proved require 0 < station.frames_until_change() < Int.max_value() - station.next_frame
+  proved require not station.is_booked(station.next_frame + station.frames_until_change())
+
+  claim station.is_same_as(old station, extra: 0)
+
+  frame = station.next_frame + station.frames_until_change()
+  for (register, remove) in bookings {
+    invariant station.next_frame + station.frames_until_change() == frame
+    invariant station.is_same_as(old station, if station.is_booked(frame) { 1 } else { 0 })
+
+    _ = station.book(register, remove) catch _ {}
+  }
+
+  _ = station.cancel(frame) catch _ {}
 }
 
 // The most frames that the present set can add to a wait.

@@ -54,6 +54,11 @@ pub type Station {
       }
   }
 
+  // A booking joins the last change, unless a notice has covered that.
+  claim every at in @spent..@bookings.size - 1 {
+    @last_covered is some(last) and @bookings[at].frame <= last
+  }
+
   claim if @fingerprint is some(hash) {
     every start: Schedule {
       if start.leads_to(@schedule, @flips) { hash == notice.fingerprint(start) }
@@ -174,6 +179,11 @@ pub spec fn Station.has_in(self, node: NodeId, frame: Int) -> Bool {
   if at >= @spent { @bookings[at].schedule.nodes.has(node) } else { @schedule.nodes.has(node) }
 }
 
+// Whether a frame's set differs from that of the frame before.
+pub spec fn Station.differs_at(self, frame: Int) -> Bool {
+  any node: NodeId { @has_in(node, frame) != @has_in(node, frame - 1) }
+}
+
 pub spec fn Station.has_bookings(self) -> Bool { @spent < @bookings.size }
 
 // Whether a change that hasn't been brought in is booked for a frame.
@@ -186,6 +196,16 @@ pub spec fn Station.is_booked_in(self, node: NodeId, frame: Int) -> Bool {
   any at in @spent..@bookings.size {
     @bookings[at].frame == frame and @bookings[at].since(node) == frame
   }
+}
+
+// Whether it differs from another station only in the spent bookings that it has yet to free, and
+// in having `extra` more changes booked after the other's.
+internal spec fn Station.is_same_as(self, other: Station, extra: Size) -> Bool {
+  @bookings.size - @spent == other.bookings.size - other.spent + extra
+    and (every at in 0..other.bookings.size - other.spent {
+      identical(@bookings[@spent + at], other.bookings[other.spent + at])
+    })
+    and identical(self, Station { ..other, bookings: @bookings, spent: @spent })
 }
 
 // The set as all the bookings leave it.
@@ -366,8 +386,53 @@ pub fn Station.book(edit self, register: [NodeId] = [], remove: [NodeId] = []) -
 
 // Cancels all the bookings for a frame, unless a notice has told of their change.
 pub fn Station.cancel(edit self, frame: Frame) -> Cancelled fails NothingBooked | AlreadyCovered {
+  claim if not (old self).is_booked(frame) {
+    fails NothingBooked
+  } else if (old self).covers(frame) and (old self).differs_at(frame) {
+    fails AlreadyCovered
+  } else {
+    succeeds
+  }
+
+  claim if fails { identical(self, old self) }
+  claim identical(self, Station { ..old self, bookings: @bookings })
+  claim if succeeds { ascends(result.registered) and ascends(result.removed) }
+  claim if succeeds {
+    every node: NodeId {
+      was_in = (old self).has_in(node, frame - 1)
+      would_be_in = (old self).has_in(node, frame)
+      result.registered.has(node) == (would_be_in and not was_in)
+        and result.removed.has(node) == (was_in and not would_be_in)
+    }
+  }
+
+  // Just those ids are put back, from that frame on, and the other changes stay.
+  claim if succeeds {
+    every node: NodeId {
+      every other: Frame {
+        (@has_in(node, other) != (old self).has_in(node, other))
+          == (other >= frame and (result.registered.has(node) or result.removed.has(node)))
+      }
+    }
+  }
+
+  claim if succeeds {
+    every other: Frame {
+      @is_booked(other) == (other != frame and (old self).is_booked(other))
+    }
+  }
+
+  claim if succeeds {
+    every node: NodeId {
+      every other: Frame {
+        @is_booked_in(node, other) == (other != frame and (old self).is_booked_in(node, other))
+      }
+    }
+  }
+
   at = @bookings.find_where(booking => booking.frame == frame) else fail NothingBooked { frame }
   if at < @spent { fail NothingBooked { frame } }
+  proof booking_gives_its_sets(self, at)
 
   // Notices leave out a change whose ids all cancel out, so that one can go even if it's covered.
   is_covered = frame - @next_frame < @frames_covered()
