@@ -81,6 +81,7 @@ fn main() {
 | Call | What it does |
 |-|-|
 | `station.book(register, remove)` | Books a change, and returns the frame at which it takes effect by itself. The ids are checked in order, against the set as earlier bookings leave it, and the first `RosterError` refuses them all. It fails with `OutOfFrames` if that frame could never run. |
+| `station.cancel(frame)` | [Cancels](#cancelling-a-change) all the bookings for a frame, and returns the ids that they would have `registered` and `removed`. It fails with `NothingBooked` or `AlreadyCovered`. |
 | `station.short_notice(frames)`, `full_notice(frames)` | Returns bytes to broadcast. They cover at least 1 frame, from the next on. Cover reaches as far as any earlier notice's, and stops at the last frame that can run, 2^63 − 2. |
 | `station.last_covered` | The last frame that any notice has covered, or none. |
 | `Follower(key, slot_count)` | A node's end. It knows no frame until it accepts a full notice. |
@@ -102,6 +103,44 @@ notice that needs a new set, at each end. Other short notices take time in propo
 So that no frame allocates, each change that's still to come holds a whole set. That's 16 bytes a node
 at the station, which frees them at its first booking or notice after the change. It's 8 at a
 follower, which also keeps the set that its notice starts from.
+
+### Cancelling a change
+Give `cancel` the frame that the booking answered with. All the bookings for that frame go, and the
+station goes on as if they had never been made. Changes that are booked for other frames keep those
+frames.
+
+```stet
+import radio/uplink { AlreadyCovered, NothingBooked, Schedule, Station }
+
+fn main() {
+  var station = Station(Schedule([42; 16], slot_count: 2, nodes: [1, 2, 3, 4, 5]))
+  _ = station.advance()
+  frame = station.book(register: [6], remove: [1])  // That should have removed node 2.
+
+  cancelled = station.cancel(frame) catch refusal {
+    match refusal {
+      NothingBooked(_) => Console.print("no change is waiting for frame {frame}")
+      AlreadyCovered(_) => Console.print("the nodes may have heard, so book the opposite")
+    }
+
+    return
+  }
+
+  Console.print("{cancelled.registered} won't join, and {cancelled.removed} won't leave")
+  _ = station.book(register: cancelled.registered, remove: [2])
+}
+```
+
+Both lists ascend, and ids that cancel out are in neither. A cancellation searches the set for each of
+the change's ids, which takes 0.15 s for two million. One that fails changes nothing.
+
+| Failure | Why |
+|-|-|
+| `NothingBooked { frame }` | No change is waiting for that frame. None was booked, it was cancelled already, or the station has brought it in, as it has any change for the next frame. |
+| `AlreadyCovered { frame }` | A notice has covered the frame, so followers may make the change whatever the station does. A change whose ids all cancel out is in no notice, and can still be cancelled. |
+
+**So cancel before a notice's cover reaches the frame.** If you keep a steady cover ahead, a booking
+often gets the first frame past it, which the notice after the next frame will cover.
 
 ### A notice's bytes
 A notice is a row of words, each an unsigned 64-bit number in eight little-endian bytes. Its *starting
@@ -200,11 +239,17 @@ These hold for every key, slot count, set and frame.
   two such nodes that each work out their own slot never collide, and if nothing is booked, a node
   that makes the same changes as its station, between the same frames, agrees with it on every frame.
 - While the set stays the same, a registered node has a slot in any run of frames that's as long as
-  the bound. Whatever is asked of a running station, bookings and notices included, no wait spans
-  more than one change, or is longer than the table above says.
+  the bound. Whatever is asked of a running station, bookings, cancellations and notices included,
+  no wait spans more than one change, or is longer than the table above says.
 - A booking is refused exactly when an id is wrong or its frame could never run, and then changes
   nothing. Otherwise it gets the earliest frame that the rule above allows, and changes the set from
   that frame on, and no sooner.
+- A cancellation fails exactly when its table says, with that failure, and then changes nothing.
+  Otherwise it answers with just the ids that the change would have registered and removed, in
+  ascending order, and puts those back from that frame on. The other changes, the present waits and
+  the cover stay as they were.
+- Bookings that make a new change, and are cancelled with no frame or notice in between, leave the
+  station as it was.
 - A station refuses a valid direct change exactly when that earliest frame isn't the next, and then
   changes nothing. `frames_until_change` counts down the frames that are left, if an Int holds them.
 - A notice covers the frames that it should, reads back as it was written, and gives the station's
@@ -252,10 +297,12 @@ to get right. A wrong one panics.
 - That short notices and a follower's frames stay fast at a million nodes (test/large_notices.stet).
 - Which error a refused direct change gives, which id a refused booking names, and the number in a
   `TooSoon`.
+- That a cancelled change leaves no trace when frames or notices came between its booking and its
+  cancellation, and that cancelling stays fast at a million nodes.
 - A notice's exact bytes and its size, and that one which is damaged or from another network is
   invalid.
 - That a follower which has missed no change accepts a short notice after a gap or a restart.
 
 In case a claim misstates a rule, frames are also compared with a plain model (model.tests), at up
-to 257 slots and up to the last frame that a station can run. Bookings, notices and followers are
-compared with another (plan_model.tests), with notices lost, late and repeated.
+to 257 slots and up to the last frame that a station can run. Bookings, cancellations, notices and
+followers are compared with another (plan_model.tests), with notices lost, late and repeated.
