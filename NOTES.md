@@ -1,8 +1,8 @@
 # Notes
 
 ## Open questions about the spec
-- **Should a change that a notice has covered be cancellable?** The ticket on cancelling only refuses
-  a frame with nothing booked. But followers that heard the notice would still make the change, and
+- **Should a covered change be cancellable?** The ticket on cancelling only refuses a frame
+  with nothing booked. But followers that heard the notice would still make the change, and
   transmit over other nodes. So rules 9 and 10 win, and such a cancellation fails as "already
   covered". If the change's ids all cancel out, no set changes, and it can still be cancelled.
 - **Should a later change move up when an earlier one is cancelled?** That can only arise for a
@@ -52,7 +52,7 @@
 - Changes that cancel out between two frames still count as a change, booked or not, so the set has
   to stand for its bound again. A notice leaves them out.
 - A booking with no ids isn't a change. It only answers with the frame that a booking would get.
-- A change that has been brought in fails to cancel as "nothing booked", even if its frame is covered.
+- Cancelling a change that has been brought in fails as "nothing booked", even if it's covered.
 - A direct change is checked against the present set, and not the booked one. "Already registered"
   and "isn't registered" come before "too soon", and before a booking's running out of frames.
 - A node that's removed and registered again starts waiting from 0, even by two bookings for the same

@@ -244,10 +244,11 @@ These hold for every key, slot count, set and frame.
 - A booking is refused exactly when an id is wrong or its frame could never run, and then changes
   nothing. Otherwise it gets the earliest frame that the rule above allows, and changes the set from
   that frame on, and no sooner.
-- A cancellation fails exactly when its table says, with that failure, and then changes nothing.
-  Otherwise it answers with just the ids that the change would have registered and removed, in
-  ascending order, and puts those back from that frame on. The other changes, the present waits and
-  the cover stay as they were.
+- A cancellation fails as `NothingBooked` exactly when no change is waiting for the frame, and as
+  `AlreadyCovered` exactly when one is, and alters the set of a covered frame. It then changes
+  nothing. Otherwise it answers with just the ids that the change would have registered and removed,
+  in ascending order, and puts those back from that frame on. The other changes, the present waits
+  and the cover stay as they were.
 - Bookings that make a new change, and are cancelled with no frame or notice in between, leave the
   station as it was.
 - A station refuses a valid direct change exactly when that earliest frame isn't the next, and then
