@@ -233,47 +233,64 @@ frame, and then counts the set's bound from that frame. So a change that's made 
 up to another bound − 1 frames to a wait.
 
 ## What's proved
-These hold for every key, slot count, set and frame.
-- A slot has at most one owner, a node has at most one slot, and that is below the slot count.
-- Ends with the same key, slot count and set get the same assignment, whatever they did before. So
-  two such nodes that each work out their own slot never collide, and if nothing is booked, a node
-  that makes the same changes as its station, between the same frames, agrees with it on every frame.
-- While the set stays the same, a registered node has a slot in any run of frames that's as long as
-  the bound. Whatever is asked of a running station, bookings, cancellations and notices included,
-  no wait spans more than one change, or is longer than the table above says.
-- A booking is refused exactly when an id is wrong or its frame could never run, and then changes
-  nothing. Otherwise it gets the earliest frame that the rule above allows, and changes the set from
-  that frame on, and no sooner.
-- A cancellation fails as `NothingBooked` exactly when no change is waiting for the frame, and as
-  `AlreadyCovered` exactly when one is, and alters the set of a covered frame. It then changes
-  nothing. Otherwise it answers with just the ids that the change would have registered and removed,
-  in ascending order, and puts those back from that frame on. The other changes, the present waits
-  and the cover stay as they were.
-- Bookings that make a new change, and are cancelled with no frame or notice in between, leave the
-  station as it was.
-- A station refuses a valid direct change exactly when that earliest frame isn't the next, and then
-  changes nothing. `frames_until_change` counts down the frames that are left, if an Int holds them.
-- A notice covers the frames that it should, reads back as it was written, and gives the station's
-  set for each. A running station never changes the set of a covered frame.
-- Whatever a follower heard before, once it accepts a station's notice, it works out each frame that
-  it knows as that station does. For a short notice, this takes it that the follower's set and the
-  starting set don't differ and yet have the same fingerprint.
-- A follower knows just the frames of its latest accepted notice. A notice that it ignores or refuses
-  changes nothing.
-- A follower that starts from a full notice, and then hears notices in order that leave no frame
-  uncovered, refuses none of them.
+These hold for every key, slot count, set and frame. Those about a station hold until it restarts,
+and those about a follower assume that it has its station's key and slot count.
+
+**Frames**
+- A slot has at most one owner. A node has at most one slot, whose number is below the slot count.
 - Only registered nodes get slots, exactly when `has_turn` says so, and no slot is idle while a node
   waits.
-- A frame follows steps 1 to 5 exactly: the teams and their turns, what is hashed, who wins each
-  contest, and which free slot each loser takes. The list that a loser draws from has each free slot
-  once, and no other.
+- Ends with the same key, slot count and set get the same assignment, whatever they did before. So
+  two such nodes that each work out their own slot never collide.
+- If nothing is booked, a node that makes the same changes as its station, between the same frames,
+  agrees with it on every frame.
+- A frame follows [steps 1 to 5](#how-a-frame-is-worked-out) exactly: the teams and their turns, what
+  is hashed, who wins each contest, and which free slot each loser takes. The list that a loser draws
+  from has each free slot once, and no other.
+
+**Waits**
+- While the set stays the same, a registered node has a slot in any run of frames that's as long as
+  the bound.
+- Whatever is asked of a station, no wait spans more than one change, or is longer than
+  [the table](#how-long-a-node-waits) says.
 - A station's waiting times count the frames that each node has really missed, across changes too.
-  A restart sets them to 0.
-- By step 3's wait, no node that's left out has waited longer than one that's admitted. A tie for a
-  turn goes to the lower id, except in the first nodes ÷ slots frames from frame 0.
-- Step 3's wait is the one that the station reports, once the node has had a slot since the last
-  change or restart, or if there has been neither since frame 0. **For up to a bound's frames after
-  a change, a node can lose a contest, or a turn, to one that has really waited less.**
+  A count starts again from 0 at a restart, or if the node is removed and registered again, even
+  for the same frame.
+- Turns and contests go by step 3's wait. By that measure, no node that's left out of a frame has
+  waited longer than one that's admitted. A tie for a turn goes to the lower id, except in the first
+  nodes ÷ slots frames from frame 0.
+- Step 3's wait is a node's real wait once it has had a slot since the last change or restart, or if
+  there has been neither since frame 0. **For up to a bound's frames after a change, a node can lose
+  a contest, or a turn, to one that has really waited less.**
+
+**Changes**
+- A booking is refused exactly when an id is wrong or its frame could never run. Otherwise it gets the
+  [earliest frame that's allowed](#bookings-and-notices), and changes the set from that frame on.
+- A direct change with a valid id is refused exactly when a booking wouldn't get the next frame.
+  `frames_until_change` gives the frames that are left, up to 2^63 − 1.
+- A cancellation fails as `NothingBooked` exactly when no change is waiting for the frame. It fails as
+  `AlreadyCovered` exactly when the frame is covered and its waiting change alters the set.
+- Any other cancellation undoes just that change, and answers with the ids that it would have
+  registered and removed, in ascending order. The other changes, the present waits and the cover stay
+  as they were.
+- If you book a new change and cancel it, with no frame or notice in between, the station is as it was.
+- A booking, a direct change or a cancellation that's refused changes nothing.
+
+**Notices and followers**
+- A notice covers the frames that were asked for, or as far as an earlier notice did, up to the last
+  frame that can run. It reads back as it was written, and gives the station's set for each of them.
+- A station never changes the set of a covered frame.
+- A follower knows just the frames of its latest accepted notice. A notice that it ignores or refuses
+  changes nothing.
+- Once a follower accepts a station's full notice, it works out those frames as the station does,
+  whatever it heard before.
+- So it does after a short notice, if it held the set that the notice starts from. **That it refuses
+  a short notice when it holds another set is only tested,** and relies on the two sets' fingerprints
+  being different.
+- A follower that starts from a full notice, and then hears notices in order that leave no frame
+  uncovered, refuses none of them.
+
+**Memory and panics**
 - `assign`, `has_turn`, `slot_of` and `advance` never allocate or free memory, at a follower too, and
   even at a change. The compiler checks that in this package's native build, but not again in your
   program, or for JavaScript.
@@ -281,8 +298,8 @@ These hold for every key, slot count, set and frame.
 
 The proofs take std's `siphash` as it is. That the slots can't be predicted, and that a notice can't
 be forged or give them away, rests on SipHash and on the key's secrecy, and isn't proved. Nor can the
-package tell whether your ends really have the same frame number, or plain schedules the same key and
-set.
+package tell whether your ends really have the same frame number, or whether your plain schedules
+have the same key and set.
 
 ## What's checked at run time
 An assignment's size, and the ranges of slot counts, frame counts and frame numbers, are the caller's
@@ -300,8 +317,8 @@ to get right. A wrong one panics.
   `TooSoon`.
 - That a cancelled change leaves no trace when frames or notices came between its booking and its
   cancellation, and that cancelling stays fast at a million nodes.
-- A notice's exact bytes and its size, and that one which is damaged or from another network is
-  invalid.
+- A notice's exact bytes and its size, what goes into its tag and its fingerprint, and that one which
+  is damaged or from another network is invalid.
 - That a follower which has missed no change accepts a short notice after a gap or a restart.
 
 In case a claim misstates a rule, frames are also compared with a plain model (model.tests), at up
