@@ -184,7 +184,7 @@ test "a follower that has heard of a change still agrees after an attempt to can
   scene = after_frame_4()
   var station = copy scene.station, follower = follower_of(scene.full)
   expect follower.hear(scene.short) == :accepted
-  expect station.cancel(10) fails AlreadyCovered { frame: 10 }
+  expect station.cancel(10) fails AlreadyCovered { frame: 10, .. }
   run_through(edit station, 10)
   expect follower.owners_of(10) == station.assignment.owners
 }
@@ -319,7 +319,7 @@ fn World.cancel(edit self, back: Int) {
       return
     }
     :nothing_booked => expect @station.cancel(frame) fails NothingBooked { frame }
-    :already_covered => expect @station.cancel(frame) fails AlreadyCovered { frame }
+    :already_covered => expect @station.cancel(frame) fails AlreadyCovered { frame, .. }
   }
 
   expect @station == before

@@ -110,7 +110,7 @@ NothingBooked is Shown {
 }
 
 // A notice has told of the frame's change, so followers would make it even if the station didn't.
-pub data AlreadyCovered { frame: Frame }
+pub data AlreadyCovered { frame: Frame, registered: List<NodeId>, removed: List<NodeId> }
 
 AlreadyCovered is Shown {
   fn text(self) -> Text { "a notice has already covered the change at frame {@frame}" }
@@ -436,7 +436,9 @@ pub fn Station.cancel(edit self, frame: Frame) -> Cancelled fails NothingBooked 
 
   // Notices leave out a change whose ids all cancel out, so that one can go even if it's covered.
   is_covered = frame - @next_frame < @frames_covered()
-  if is_covered and not @bookings[at].flips.is_empty() { fail AlreadyCovered { frame } }
+  if is_covered and not @bookings[at].flips.is_empty() {
+    fail AlreadyCovered { frame, registered: [], removed: [] }
+  }
 
   // Only a covered change has others after it, so no later booking's set depends on this one.
   booking = @bookings.remove(at)

@@ -491,9 +491,19 @@ test "a change can be cancelled until a notice covers its frame" {
 
   _ = station.short_notice(each(3, 4, Int.max_value()))
   before = copy station
-  expect station.cancel(3) fails AlreadyCovered { frame: 3 }
+  expect station.cancel(3) fails AlreadyCovered { frame: 3, .. }
   expect station.cancel(2) fails NothingBooked { frame: 2 }
   expect station == before
+}
+
+test "a refused cancellation names its ids, so that the opposite can be booked" {
+  var station = small_station()
+  _ = station.short_notice(10)
+  expect station.book(register: [7, 6], remove: [1]) == 10
+  run(edit station, 1)
+  _ = station.short_notice(10)
+  expect station.cancel(10) fails AlreadyCovered { frame: 10, registered: [6, 7], removed: [1] }
+  expect station.book(register: [1], remove: [6, 7]) == 13
 }
 
 test "a later change keeps its frame when a covered one whose ids cancel out is cancelled" {
@@ -511,7 +521,9 @@ test "a later change keeps its frame when a covered one whose ids cancel out is 
 }
 
 expect "{NothingBooked { frame: 3 }}" == "nothing is booked for frame 3"
-expect "{AlreadyCovered { frame: 3 }}" == "a notice has already covered the change at frame 3"
+
+expect "{AlreadyCovered { frame: 3, registered: [6], removed: [] }}"
+  == "a notice has already covered the change at frame 3"
 
 // Runs a frame or gives a notice, and returns all that can be seen of it.
 fn go_on(edit station: Station, step: Int) -> (List<u8>, List<NodeId?>, List<Wait>, Int) {
