@@ -319,7 +319,9 @@ fn World.cancel(edit self, back: Int) {
       return
     }
     :nothing_booked => expect @station.cancel(frame) fails NothingBooked { frame }
-    :already_covered => expect @station.cancel(frame) fails AlreadyCovered { frame, .. }
+    :already_covered(registered, removed) => {
+      expect @station.cancel(frame) fails AlreadyCovered { frame, registered, removed }
+    }
   }
 
   expect @station == before

@@ -41,20 +41,27 @@ pub fn Plan.book(edit self, register: [u64], remove: [u64]) -> Int {
   frame
 }
 
-pub type Outcome = cancelled(List<u64>, List<u64>) | nothing_booked | already_covered
+pub type Outcome =
+  | cancelled(List<u64>, List<u64>)
+  | nothing_booked
+  | already_covered(List<u64>, List<u64>)
 
 // Forgets a frame's bookings, unless that would change who is registered in a covered frame.
 pub fn Plan.cancel(edit self, frame: Int) -> Outcome {
   if frame <= @next_frame or @entries(frame, frame).is_empty() { return :nothing_booked }
   without = Plan { ..self, log: @log.filter(entry => entry.frame != frame) }
+  booked = @nodes_in(frame)
+  left = @nodes_in(frame - 1)
+  registered = booked.filter(node => not left.has(node))
+  removed = left.filter(node => not booked.has(node))
   for covered in 0..=@last_covered {
-    if without.nodes_in(covered) != @nodes_in(covered) { return :already_covered }
+    if without.nodes_in(covered) != @nodes_in(covered) {
+      return :already_covered(registered, removed)
+    }
   }
 
-  booked = @nodes_in(frame)
   @log = without.log
-  left = @nodes_in(frame)
-  :cancelled(booked.filter(node => not left.has(node)), left.filter(node => not booked.has(node)))
+  :cancelled(registered, removed)
 }
 
 pub fn Plan.cover(edit self, frames: Int) {

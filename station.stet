@@ -184,6 +184,15 @@ pub spec fn Station.differs_at(self, frame: Int) -> Bool {
   any node: NodeId { @has_in(node, frame) != @has_in(node, frame - 1) }
 }
 
+// Whether two ascending lists have just the nodes that join at a frame, and those that leave.
+pub spec fn Station.changes_by(self, registered: [NodeId], removed: [NodeId], frame: Int) -> Bool {
+  ascends(registered) and ascends(removed) and every node: NodeId {
+    was_in = @has_in(node, frame - 1)
+    is_in = @has_in(node, frame)
+    registered.has(node) == (is_in and not was_in) and removed.has(node) == (was_in and not is_in)
+  }
+}
+
 pub spec fn Station.has_bookings(self) -> Bool { @spent < @bookings.size }
 
 // Whether a change that hasn't been brought in is booked for a frame.
@@ -396,14 +405,12 @@ pub fn Station.cancel(edit self, frame: Frame) -> Cancelled fails NothingBooked 
 
   claim if fails { identical(self, old self) }
   claim identical(self, Station { ..old self, bookings: @bookings })
-  claim if succeeds { ascends(result.registered) and ascends(result.removed) }
   claim if succeeds {
-    every node: NodeId {
-      was_in = (old self).has_in(node, frame - 1)
-      would_be_in = (old self).has_in(node, frame)
-      result.registered.has(node) == (would_be_in and not was_in)
-        and result.removed.has(node) == (was_in and not would_be_in)
-    }
+    (old self).changes_by(result.registered, result.removed, frame)
+  }
+
+  claim if fails AlreadyCovered(refusal) {
+    refusal.frame == frame and @changes_by(refusal.registered, refusal.removed, frame)
   }
 
   // Just those ids are put back, from that frame on, and the other changes stay.
