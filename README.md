@@ -120,7 +120,8 @@ fn main() {
   cancelled = station.cancel(frame) catch refusal {
     match refusal {
       NothingBooked(_) => Console.print("no change is waiting for frame {frame}")
-      AlreadyCovered(_) => Console.print("the nodes may have heard, so book the opposite")
+      // The nodes may have heard, so undo it with a later change.
+      AlreadyCovered(late) => _ = station.book(register: late.removed, remove: late.registered)
     }
 
     return
@@ -137,7 +138,7 @@ the change's ids, which takes 0.15 s for two million. One that fails changes not
 | Failure | Why |
 |-|-|
 | `NothingBooked { frame }` | No change is waiting for that frame. None was booked, it was cancelled already, or the station has brought it in, as it has any change for the next frame. |
-| `AlreadyCovered { frame }` | A notice has covered the frame, so followers may make the change whatever the station does. A change whose ids all cancel out is in no notice, and can still be cancelled. |
+| `AlreadyCovered { frame, registered, removed }` | A notice has covered the frame, so followers may make the change whatever the station does. The lists are those that a cancellation would have answered with. A change whose ids all cancel out is in no notice, and can still be cancelled. |
 
 **So cancel before a notice's cover reaches the frame.** If you keep a steady cover ahead, a booking
 often gets the first frame past it, which the notice after the next frame will cover.
@@ -272,7 +273,7 @@ and those about a follower assume that it has its station's key and slot count.
   `AlreadyCovered` exactly when the frame is covered and its waiting change alters the set.
 - Any other cancellation undoes just that change, and answers with the ids that it would have
   registered and removed, in ascending order. The other changes, the present waits and the cover stay
-  as they were.
+  as they were. An `AlreadyCovered` has the same two lists.
 - If you book a new change and cancel it, with no frame or notice in between, the station is as it was.
 - A booking, a direct change or a cancellation that's refused changes nothing.
 

@@ -184,7 +184,7 @@ test "a follower that has heard of a change still agrees after an attempt to can
   scene = after_frame_4()
   var station = copy scene.station, follower = follower_of(scene.full)
   expect follower.hear(scene.short) == :accepted
-  expect station.cancel(10) fails AlreadyCovered { frame: 10, .. }
+  expect station.cancel(10) fails AlreadyCovered { frame: 10, registered: [6], removed: [] }
   run_through(edit station, 10)
   expect follower.owners_of(10) == station.assignment.owners
 }

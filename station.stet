@@ -110,6 +110,7 @@ NothingBooked is Shown {
 }
 
 // A notice has told of the frame's change, so followers would make it even if the station didn't.
+// The lists are those that a cancellation would have answered with.
 pub data AlreadyCovered { frame: Frame, registered: List<NodeId>, removed: List<NodeId> }
 
 AlreadyCovered is Shown {
@@ -441,18 +442,19 @@ pub fn Station.cancel(edit self, frame: Frame) -> Cancelled fails NothingBooked 
   if at < @spent { fail NothingBooked { frame } }
   proof booking_gives_its_sets(self, at)
 
+  booking = @bookings[at]
+  registered = booking.flips.filter(node => booking.schedule.rank_of(node) is not none)
+  removed = booking.flips.filter(node => booking.schedule.rank_of(node) is none)
+
   // Notices leave out a change whose ids all cancel out, so that one can go even if it's covered.
   is_covered = frame - @next_frame < @frames_covered()
-  if is_covered and not @bookings[at].flips.is_empty() {
-    fail AlreadyCovered { frame, registered: [], removed: [] }
+  if is_covered and not booking.flips.is_empty() {
+    fail AlreadyCovered { frame, registered, removed }
   }
 
   // Only a covered change has others after it, so no later booking's set depends on this one.
-  booking = @bookings.remove(at)
-  Cancelled {
-    registered: booking.flips.filter(node => booking.schedule.rank_of(node) is not none),
-    removed: booking.flips.filter(node => booking.schedule.rank_of(node) is none),
-  }
+  _ = @bookings.remove(at)
+  Cancelled { registered, removed }
 }
 
 // Whether a notice covers what the station has promised, and gives the nodes of each such frame.

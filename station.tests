@@ -491,7 +491,7 @@ test "a change can be cancelled until a notice covers its frame" {
 
   _ = station.short_notice(each(3, 4, Int.max_value()))
   before = copy station
-  expect station.cancel(3) fails AlreadyCovered { frame: 3, .. }
+  expect station.cancel(3) fails AlreadyCovered { frame: 3, registered: [6], removed: [] }
   expect station.cancel(2) fails NothingBooked { frame: 2 }
   expect station == before
 }
