@@ -506,6 +506,17 @@ test "a refused cancellation names its ids, so that the opposite can be booked" 
   expect station.book(register: [1], remove: [6, 7]) == 13
 }
 
+test "a covered change whose ids cancel out stays, as it may have held up a later one" {
+  var station = small_station()
+  run(edit station, 1)
+  expect station.book(register: [8], remove: [8]) == 3
+  _ = station.short_notice(3)
+  expect station.book(register: [6]) == 6
+  expect station.cancel(3) fails AlreadyCovered { frame: 3, registered: [], removed: [] }
+  expect station.cancel(6) == Cancelled { registered: [6], removed: [] }
+  expect station.book(register: [7]) == 6
+}
+
 test "a later change keeps its frame when a covered one whose ids cancel out is cancelled" {
   var station = small_station()
   run(edit station, 1)
