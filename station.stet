@@ -414,6 +414,9 @@ pub fn Station.cancel(edit self, frame: Frame) -> Cancelled fails NothingBooked 
     refusal.frame == frame and @changes_by(refusal.registered, refusal.removed, frame)
   }
 
+  // No change is left waiting behind it, at a frame that it might have pushed back.
+  claim if succeeds { @last_change() < frame }
+
   // Just those ids are put back, from that frame on, and the other changes stay.
   claim if succeeds {
     every node: NodeId {

@@ -569,3 +569,59 @@ test "after frames, notices and an earlier change, a cancelled one still leaves 
     expect go_on(edit station, step % 3) == go_on(edit twin, step % 3)
   }
 }
+
+type FewFrames = Int where 1 <= it <= 4
+type Call = book(SmallId, Bool) | toggle(SmallId) | run(FewFrames) | notice(FewFrames) | cancel
+
+// Makes any call but a cancellation, and returns a booking's frame. A booking flips its node, and
+// may flip it back.
+fn make(edit station: Station, call: Call) -> Frame? {
+  match call {
+    :book(id, is_undone) => {
+      node = u64(id)
+      if station.last_schedule().nodes.has(node) {
+        frame = station.book(remove: [node])
+        return if is_undone { station.book(register: [node]) } else { frame }
+      }
+
+      return if is_undone { station.book([node], [node]) } else { station.book([node]) }
+    }
+    :toggle(node) => toggle(edit station, node) catch TooSoon(_) {}
+    :run(frames) => run(edit station, frames)
+    :notice(frames) => _ = station.short_notice(frames)
+    :cancel => {}
+  }
+
+  none
+}
+
+// Leaves out what can make no difference to a later call.
+fn essence(take station: Station) -> Station {
+  station.free_spent_bookings()
+  station.fingerprint = none
+  station
+}
+
+test "after any accepted cancellation, a station is the one that never had those bookings" (
+  slot_count: FewSlots,
+  calls: List<Call>,
+) {
+  first = Station(Schedule(key, slot_count, [1, 2, 3, 4, 5]))
+  var station = copy first, history = List<(Call, Frame?)>()
+  for call in calls {
+    history.push((call, make(edit station, call)))
+
+    // Each booking is tried on a copy, which a `cancel` carries on with.
+    for frame in history.filter_map(((_, booked)) => booked) {
+      var cancelled = copy station, twin = copy first
+      _ = cancelled.cancel(frame) catch _ { continue }
+      others = history.filter(((_, booked)) => booked != frame)
+      for (other, booked) in others { expect make(edit twin, other) == booked }
+      expect essence(cancelled) == essence(twin)
+      if call is :cancel {
+        station = cancelled
+        history = others
+      }
+    }
+  }
+}
