@@ -1,13 +1,7 @@
 # Notes
 
 ## Open questions about the spec
-- **Should a covered change be cancellable?** The ticket on cancelling only refuses a frame
-  with nothing booked. But followers that heard the notice would still make the change, and
-  transmit over other nodes. So rules 9 and 10 win, and such a cancellation fails as "already
-  covered". If the change's ids all cancel out, no set changes, and it can still be cancelled.
-- **Should a later change move up when an earlier one is cancelled?** That can only arise for a
-  covered change whose ids all cancel out. The later one stays at the frame that its booking
-  answered with, though it might have got an earlier one had the first never been booked.
+None.
 
 ## Rules that must always hold
 1. No two nodes are given the same slot in a frame, and no node is given two.
@@ -35,9 +29,8 @@
 11. A follower that starts from a full notice, and then hears notices in order that leave no frame
     uncovered, is never out of step.
 12. A booking, a cancellation or a notice that's refused changes nothing.
-13. After a cancellation, a station goes on exactly as if the bookings for that frame had never been
-    made, in its frames, waiting times, frames left, later bookings and notices. Changes that are
-    booked for other frames stay at those frames.
+13. After any accepted cancellation, a station goes on exactly as if the bookings for that frame had
+    never been made, in its frames, waiting times, frames left, later bookings and notices.
 
 ## Other rules
 - The spec's "fair rotation" is that a frame admits only as many nodes as it has slots, from those

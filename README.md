@@ -106,8 +106,8 @@ follower, which also keeps the set that its notice starts from.
 
 ### Cancelling a change
 Give `cancel` the frame that the booking answered with. All the bookings for that frame go, and the
-station goes on as if they had never been made. Changes that are booked for other frames keep those
-frames.
+station goes on as if they had never been made. Only the last waiting change can be cancelled, as
+any before it are covered.
 
 ```stet
 import radio/uplink { AlreadyCovered, NothingBooked, Schedule, Station }
@@ -138,7 +138,7 @@ the change's ids, which takes 0.15 s for two million. One that fails changes not
 | Failure | Why |
 |-|-|
 | `NothingBooked { frame }` | No change is waiting for that frame. None was booked, it was cancelled already, or the station has brought it in, as it has any change for the next frame. |
-| `AlreadyCovered { frame, registered, removed }` | A notice has covered the frame, so followers may make the change whatever the station does. The lists are those that a cancellation would have answered with. A change whose ids all cancel out is in no notice, and can still be cancelled. |
+| `AlreadyCovered { frame, registered, removed }` | A notice has covered the frame, so followers may make the change whatever the station does, and later bookings may have been put off for it. The lists are those that a cancellation would have answered with, and are both empty if the ids all cancel out. |
 
 **So cancel before a notice's cover reaches the frame.** If you keep a steady cover ahead, a booking
 often gets the first frame past it, which the notice after the next frame will cover.
@@ -270,10 +270,10 @@ and those about a follower assume that it has its station's key and slot count.
 - A direct change with a valid id is refused exactly when a booking wouldn't get the next frame.
   `frames_until_change` gives the frames that are left, up to 2^63 − 1.
 - A cancellation fails as `NothingBooked` exactly when no change is waiting for the frame. It fails as
-  `AlreadyCovered` exactly when the frame is covered and its waiting change alters the set.
+  `AlreadyCovered` exactly when one is, and the frame is covered.
 - Any other cancellation undoes just that change, and answers with the ids that it would have
-  registered and removed, in ascending order. The other changes, the present waits and the cover stay
-  as they were. An `AlreadyCovered` has the same two lists.
+  registered and removed, in ascending order. No later change is waiting, and the earlier ones, the
+  present waits and the cover stay as they were. An `AlreadyCovered` has the same two lists.
 - If you book a new change and cancel it, with no frame or notice in between, the station is as it was.
 - A booking, a direct change or a cancellation that's refused changes nothing.
 

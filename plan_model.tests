@@ -46,21 +46,15 @@ pub type Outcome =
   | nothing_booked
   | already_covered(List<u64>, List<u64>)
 
-// Forgets a frame's bookings, unless that would change who is registered in a covered frame.
+// Forgets a frame's bookings, unless the frame is covered.
 pub fn Plan.cancel(edit self, frame: Int) -> Outcome {
   if frame <= @next_frame or @entries(frame, frame).is_empty() { return :nothing_booked }
-  without = Plan { ..self, log: @log.filter(entry => entry.frame != frame) }
   booked = @nodes_in(frame)
   left = @nodes_in(frame - 1)
   registered = booked.filter(node => not left.has(node))
   removed = left.filter(node => not booked.has(node))
-  for covered in 0..=@last_covered {
-    if without.nodes_in(covered) != @nodes_in(covered) {
-      return :already_covered(registered, removed)
-    }
-  }
-
-  @log = without.log
+  if frame <= @last_covered { return :already_covered(registered, removed) }
+  @log.retain(entry => entry.frame != frame)
   :cancelled(registered, removed)
 }
 

@@ -109,8 +109,8 @@ NothingBooked is Shown {
   fn text(self) -> Text { "nothing is booked for frame {@frame}" }
 }
 
-// A notice has told of the frame's change, so followers would make it even if the station didn't.
-// The lists are those that a cancellation would have answered with.
+// A notice has covered the frame, so followers may have heard of its change, and later bookings may
+// have been put off for it. The lists are those that a cancellation would have answered with.
 pub data AlreadyCovered { frame: Frame, registered: List<NodeId>, removed: List<NodeId> }
 
 AlreadyCovered is Shown {
@@ -178,11 +178,6 @@ pub spec fn Station.has_in(self, node: NodeId, frame: Int) -> Bool {
   if frame < @next_frame { return @schedule.nodes.has(node) != @flips.has(node) }
   at = @bookings.find_last_where(booking => booking.frame <= frame) else -1
   if at >= @spent { @bookings[at].schedule.nodes.has(node) } else { @schedule.nodes.has(node) }
-}
-
-// Whether a frame's set differs from that of the frame before.
-pub spec fn Station.differs_at(self, frame: Int) -> Bool {
-  any node: NodeId { @has_in(node, frame) != @has_in(node, frame - 1) }
 }
 
 // Whether two ascending lists have just the nodes that join at a frame, and those that leave.
@@ -394,11 +389,11 @@ pub fn Station.book(edit self, register: [NodeId] = [], remove: [NodeId] = []) -
   frame
 }
 
-// Cancels all the bookings for a frame, unless a notice has told of their change.
+// Cancels all the bookings for a frame, unless a notice has covered it.
 pub fn Station.cancel(edit self, frame: Frame) -> Cancelled fails NothingBooked | AlreadyCovered {
   claim if not (old self).is_booked(frame) {
     fails NothingBooked
-  } else if (old self).covers(frame) and (old self).differs_at(frame) {
+  } else if (old self).covers(frame) {
     fails AlreadyCovered
   } else {
     succeeds
@@ -449,13 +444,9 @@ pub fn Station.cancel(edit self, frame: Frame) -> Cancelled fails NothingBooked 
   registered = booking.flips.filter(node => booking.schedule.rank_of(node) is not none)
   removed = booking.flips.filter(node => booking.schedule.rank_of(node) is none)
 
-  // Notices leave out a change whose ids all cancel out, so that one can go even if it's covered.
-  is_covered = frame - @next_frame < @frames_covered()
-  if is_covered and not booking.flips.is_empty() {
-    fail AlreadyCovered { frame, registered, removed }
-  }
+  if frame - @next_frame < @frames_covered() { fail AlreadyCovered { frame, registered, removed } }
 
-  // Only a covered change has others after it, so no later booking's set depends on this one.
+  // Only a covered change has others after it, so no later booking's set or frame depends on it.
   _ = @bookings.remove(at)
   Cancelled { registered, removed }
 }

@@ -455,8 +455,8 @@ test "a cancelled change whose ids cancel out restarts no wait, and holds off no
   run(edit station, 1)
   expect station.book(remove: [3]) == 3 and station.book(register: [3]) == 3
 
-  // A notice leaves such a change out, so it makes no difference whether one has covered it.
-  if each(false, true) { _ = station.short_notice(3) }
+  // This notice stops just short of the change.
+  if each(false, true) { _ = station.short_notice(2) }
   var uncancelled = copy station
   expect station.cancel(3) == Cancelled { registered: [], removed: [] }
   run(edit station, 2)
@@ -515,20 +515,6 @@ test "a covered change whose ids cancel out stays, as it may have held up a late
   expect station.cancel(3) fails AlreadyCovered { frame: 3, registered: [], removed: [] }
   expect station.cancel(6) == Cancelled { registered: [6], removed: [] }
   expect station.book(register: [7]) == 6
-}
-
-test "a later change keeps its frame when a covered one whose ids cancel out is cancelled" {
-  var station = small_station()
-  run(edit station, 1)
-  expect station.book(register: [6], remove: [6]) == 3
-  _ = station.short_notice(3)
-  expect station.book(register: [7]) == 6
-  expect station.cancel(3) == Cancelled { registered: [], removed: [] }
-  expect station.book(remove: [1]) == 6
-  run(edit station, 4)
-  expect station.schedule.nodes == [1, 2, 3, 4, 5] and station.changed_at == 0
-  run(edit station, 1)
-  expect station.schedule.nodes == [2, 3, 4, 5, 7] and station.changed_at == 6
 }
 
 expect "{NothingBooked { frame: 3 }}" == "nothing is booked for frame 3"
