@@ -394,6 +394,12 @@ test "a notice leaves out the changes that cancel out, and those beyond its cove
   expect read_back(station.short_notice(6)).changes.is_empty()
 }
 
+test "a mistaken notice doesn't freeze the set" {
+  var station = small_station()
+  _ = station.short_notice(Int.max_value()) catch _ {}
+  expect station.book(remove: [5]) == 0
+}
+
 test "cover stops at the last frame that can run" {
   end = Int.max_value()
   var station = small_station(end - 3)
