@@ -16,6 +16,7 @@ pub type Station {
   pub readonly next_frame: Frame,
   pub readonly changed_at: Frame,            // The first frame of the present registered set.
   pub readonly last_covered: Frame? = none,  // The last frame that any notice has covered.
+  pub readonly longest_cover: FrameCount,    // The most frames that a notice may be for.
 
   // By rank, the frame that each node's wait began with. Keeping this, and not a count, means that
   // a frame only touches the nodes that it serves.
@@ -64,6 +65,10 @@ pub type Station {
       if start.leads_to(@schedule, @flips) { hash == notice.fingerprint(start) }
     }
   }
+
+  // However mistaken a notice is, it holds off changes for no longer than the operator allowed.
+  claim if @last_covered is some(last) { last < @next_frame + @longest_cover }
+  claim every method { @longest_cover == old @longest_cover }
 
   // No wait spans two changes: when the set changes, every wait began after the last change.
   claim every method {
@@ -118,9 +123,14 @@ AlreadyCovered is Shown {
 }
 
 // A station that restarts must carry on from the frame number that its nodes have reached.
-pub fn Station.new(take schedule: Schedule, first_frame: Frame = 0) -> Station {
+pub fn Station.new(
+  take schedule: Schedule,
+  first_frame: Frame = 0,
+  longest_cover: FrameCount = 10_000,
+) -> Station {
   claim identical(result.schedule, old schedule)
   claim result.next_frame == first_frame and result.changed_at == first_frame
+  claim result.longest_cover == longest_cover and result.last_covered is none
   claim every node in result.schedule.nodes { result.waiting_time(node) == 0 }
   claim every owner in result.assignment.owners { owner is none }
 
@@ -128,6 +138,7 @@ pub fn Station.new(take schedule: Schedule, first_frame: Frame = 0) -> Station {
     assignment: Assignment(schedule.slot_count),
     next_frame: first_frame,
     changed_at: first_frame,
+    longest_cover,
     waiting_since: List.filled(schedule.nodes.size, first_frame),
     schedule,
   }
