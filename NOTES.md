@@ -31,6 +31,7 @@ None.
 12. A booking, a cancellation or a notice that's refused changes nothing.
 13. After any accepted cancellation, a station goes on exactly as if the bookings for that frame had
     never been made, in its frames, waiting times, frames left, later bookings and notices.
+14. Cover never reaches more frames ahead than the station's longest cover.
 
 ## Other rules
 - The spec's "fair rotation" is that a frame admits only as many nodes as it has slots, from those
@@ -50,6 +51,8 @@ None.
   and "isn't registered" come before "too soon", and before a booking's running out of frames.
 - A node that's removed and registered again starts waiting from 0, even by two bookings for the same
   frame, as all nodes do at a new station.
+- A notice is too long by the frames that were asked for, even if the frame numbers would have run
+  out first.
 - A follower whose missed changes cancel out accepts a short notice.
 - A follower that doesn't know a frame leaves the assignment as it was.
 - An id that's repeated in the list given to a new schedule counts once.

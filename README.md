@@ -45,7 +45,7 @@ accept, so only pass on those that it accepts.** demo/main.stet shows such a cha
 | `schedule.has_turn(id, frame)` | Says whether a node has a slot, with no hashing, so that it can sleep if not. |
 | `schedule.preferred_slot(id, frame)` | The slot that a node asks for. |
 | `assignment.owners`, `slot_of(id)` | Each slot's owner, or one node's slot. |
-| `Station(schedule, first_frame)` | Adds a frame counter and waiting times. After a restart, pass the frame that the nodes have reached, as the default is 0. |
+| `Station(schedule, first_frame, longest_cover)` | Adds a frame counter and waiting times. The longest cover is the most frames that a notice may be for: 10,000 by default, and at least 1. After a restart, pass the frame that the nodes have reached, as the default is 0. |
 | `station.register(id)`, `remove(id)` | As on a schedule, but a change that's otherwise valid fails with `TooSoon { frames_left }` unless a booking would take effect at the next frame. |
 | `station.frames_until_change()` | How many more frames must run before a booking would take effect. It's 0 when a direct change would be accepted. |
 | `station.advance()` | Runs the next frame into `station.assignment`, and returns its number. Then it brings in any change that's booked for the frame after. |
@@ -82,7 +82,7 @@ fn main() {
 |-|-|
 | `station.book(register, remove)` | Books a change, and returns the frame at which it takes effect by itself. The ids are checked in order, against the set as earlier bookings leave it, and the first `RosterError` refuses them all. It fails with `OutOfFrames` if that frame could never run. |
 | `station.cancel(frame)` | [Cancels](#cancelling-a-change) all the bookings for a frame, and returns the ids that they would have `registered` and `removed`. It fails with `NothingBooked` or `AlreadyCovered`. |
-| `station.short_notice(frames)`, `full_notice(frames)` | Returns bytes to broadcast. They cover at least 1 frame, from the next on. Cover reaches as far as any earlier notice's, and stops at the last frame that can run, 2^63 − 2. |
+| `station.short_notice(frames)`, `full_notice(frames)` | Returns bytes to broadcast. They cover at least 1 frame, from the next on. Cover reaches as far as any earlier notice's, and stops at the last frame that can run, 2^63 − 2. A notice for more frames than `station.longest_cover` fails with `TooLong { limit }`, before any other failure. |
 | `station.last_covered` | The last frame that any notice has covered, or none. |
 | `Follower(key, slot_count)` | A node's end. It knows no frame until it accepts a full notice. |
 | `follower.hear(bytes)` | Returns `:accepted`, or `:ignored` if the notice reaches no further than one that it accepted. It fails with `Invalid` if the bytes are damaged, or from another key or slot count. It fails with `OutOfStep` for a short notice if it has missed a change, or has had no full one. A refusal changes nothing. |
@@ -90,7 +90,8 @@ fn main() {
 
 A booking gets the earliest frame that hasn't run, isn't covered, isn't before an earlier booking's,
 and keeps to the [spacing rule](#how-long-a-node-waits). Bookings for the same frame are one change.
-**A notice can't be taken back, so a long cover holds off every change, even a removal.**
+**A notice can't be taken back, so a long cover holds off every change, even a removal.** Make the
+station with a `longest_cover` that you could bear to wait out.
 
 **Restart a station past the last frame covered.** It knows nothing of earlier bookings or notices,
 so save `last_covered` before you broadcast a notice, and restart at a later frame. Followers stay in
@@ -280,6 +281,8 @@ and those about a follower assume that it has its station's key and slot count.
 **Notices and followers**
 - A notice covers the frames that were asked for, or as far as an earlier notice did, up to the last
   frame that can run. It reads back as it was written, and gives the station's set for each of them.
+- A notice fails as `TooLong`, with the limit, exactly when it's for more frames than the longest
+  cover. A refused notice changes nothing, and cover never reaches further ahead than that limit.
 - A station never changes the set of a covered frame.
 - A follower knows just the frames of its latest accepted notice. A notice that it ignores or refuses
   changes nothing.

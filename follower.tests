@@ -1,5 +1,5 @@
 import ./plan_model { Plan }
-import ./station { AlreadyCovered, Cancelled, NothingBooked, Station, TooSoon }
+import ./station { AlreadyCovered, Cancelled, NothingBooked, Station, TooLong, TooSoon }
 
 const key = [u8(42); 16]
 
@@ -349,9 +349,20 @@ fn World.start_waits(edit self) {
   }
 }
 
+fn notice_of(edit station: Station, frames: Int, is_full: Bool) -> List<u8> {
+  if is_full { station.full_notice(frames) } else { station.short_notice(frames) }
+}
+
 fn World.give_notice(edit self, frames: Int, is_full: Bool) {
-  bytes = if is_full { @station.full_notice(frames) } else { @station.short_notice(frames) }
-  @plan.cover(frames)
+  if not @plan.cover(frames) {
+    before = copy @station
+    limit = @plan.longest_cover
+    expect notice_of(edit @station, frames, is_full) fails TooLong { limit }
+    expect @station == before
+    return
+  }
+
+  bytes = notice_of(edit @station, frames, is_full)
   sent = Sent { bytes, first: @plan.next_frame, last: @plan.last_covered, is_full }
   expect @station.last_covered == sent.last
 
@@ -364,12 +375,14 @@ fn World.give_notice(edit self, frames: Int, is_full: Bool) {
 test "whatever is asked, and whatever is lost, late or repeated, all ends follow the model" (
   slots: FewSlots,
   first_ids: List<SmallId>,
+  short_limit: FewFrames?,
   steps: List<Step>,
 ) {
+  longest_cover = short_limit else 10_000
   first_nodes = first_ids.map(id => u64(id))
   var world = World {
-    station: Station(Schedule(key, slots, first_nodes)),
-    plan: Plan { slots, first_nodes },
+    station: Station(Schedule(key, slots, first_nodes), longest_cover: longest_cover),
+    plan: Plan { slots, first_nodes, longest_cover },
     waits: Map.of(first_nodes, node => (node, 0)),
     steady: Listener { follower: Follower(key, slots) },
     lossy: Listener { follower: Follower(key, slots) },

@@ -7,6 +7,7 @@ pub data Entry { frame: Int, node: u64, joins: Bool }
 pub data Plan {
   slots: Int,
   first_nodes: List<u64>,
+  longest_cover: Int,
   log: List<Entry> = [],
   next_frame: Int = 0,
   last_covered: Int = -1,
@@ -58,8 +59,11 @@ pub fn Plan.cancel(edit self, frame: Int) -> Outcome {
   :cancelled(registered, removed)
 }
 
-pub fn Plan.cover(edit self, frames: Int) {
+// Returns false if that's too long.
+pub fn Plan.cover(edit self, frames: Int) -> Bool {
+  if frames > @longest_cover { return false }
   @last_covered = max(@last_covered, @next_frame + frames - 1)
+  true
 }
 
 // The registrations and removals that take effect from one frame to another, both included.

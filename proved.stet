@@ -186,7 +186,9 @@ fn tell(
   proved require follower.network.has_same_settings(station.schedule)
   proved require is_full or hash_is_sound_for(follower, station)
 
-  claim if (is_full or is_in_step) and old station.next_frame < Int.max_value() { succeeds }
+  spec can_give = frames <= old station.longest_cover and old station.next_frame < Int.max_value()
+
+  claim if (is_full or is_in_step) and can_give { succeeds }
   claim if succeeds and (result == :accepted or is_in_step) { tracks(follower, station) }
   claim if succeeds {
     station.last_covered is some(last) and follower.reaches(last)
@@ -247,7 +249,7 @@ pub fn stays_in_step(edit station: Station, key: Key, frames: FrameCount, events
 
   claim succeeds
 
-  if station.next_frame == Int.max_value() { return }
+  if station.next_frame == Int.max_value() or frames > station.longest_cover { return }
   var follower = Follower(key, station.schedule.slot_count)
   _ = tell(edit station, edit follower, frames, is_full: true)
   var heard_to = station.last_covered else never
@@ -258,6 +260,7 @@ pub fn stays_in_step(edit station: Station, key: Key, frames: FrameCount, events
     match event {
       :ask(request) => ask(edit station, request)
       :tell_short(more) | :tell_full(more) => {
+        if more > station.longest_cover { continue }
         _ = tell(edit station, edit follower, more, is_full: event is :tell_full(_))
         heard_to = station.last_covered else never
       }

@@ -98,6 +98,15 @@ TooSoon is Shown {
 
 pub type FrameCount = Int where it >= 1
 
+// A notice was refused, because it was for more frames than the station's longest cover.
+pub data TooLong { limit: FrameCount }
+
+TooLong is Shown {
+  fn text(self) -> Text {
+    "a notice can cover at most {@limit.with_noun("frame", "frames")}"
+  }
+}
+
 pub data OutOfFrames {}
 
 OutOfFrames is Shown {
@@ -501,8 +510,15 @@ internal spec fn Station.has_covered(self, before: Station, frames: FrameCount) 
 
 // Returns a notice to broadcast, for the followers that are in step. It covers `frames` frames from
 // the next on, or as far as an earlier notice did, and no change can be added to those.
-pub fn Station.short_notice(edit self, frames: FrameCount) -> List<u8> fails OutOfFrames {
-  claim fails == (old @next_frame == Int.max_value())
+pub fn Station.short_notice(edit self, frames: FrameCount) -> List<u8> fails TooLong | OutOfFrames {
+  claim if frames > @longest_cover {
+    fails TooLong(refusal) and refusal.limit == @longest_cover
+  } else if @next_frame == Int.max_value() {
+    fails OutOfFrames
+  } else {
+    succeeds
+  }
+
   claim if fails { identical(self, old self) } else { @has_covered(old self, frames) }
   claim if succeeds {
     notice.decode(result, @schedule) returns told and told.start is :short(_) and @is_told_by(told)
@@ -515,8 +531,15 @@ pub fn Station.short_notice(edit self, frames: FrameCount) -> List<u8> fails Out
 }
 
 // The same, with the set too, so that any follower can start from it.
-pub fn Station.full_notice(edit self, frames: FrameCount) -> List<u8> fails OutOfFrames {
-  claim fails == (old @next_frame == Int.max_value())
+pub fn Station.full_notice(edit self, frames: FrameCount) -> List<u8> fails TooLong | OutOfFrames {
+  claim if frames > @longest_cover {
+    fails TooLong(refusal) and refusal.limit == @longest_cover
+  } else if @next_frame == Int.max_value() {
+    fails OutOfFrames
+  } else {
+    succeeds
+  }
+
   claim if fails { identical(self, old self) } else { @has_covered(old self, frames) }
   claim if succeeds {
     notice.decode(result, @schedule) returns told and told.start is :full(_) and @is_told_by(told)
@@ -526,7 +549,8 @@ pub fn Station.full_notice(edit self, frames: FrameCount) -> List<u8> fails OutO
   @notice_from(:full(flip_all(@schedule.nodes, @flips)))
 }
 
-fn Station.cover(edit self, frames: FrameCount) fails OutOfFrames {
+fn Station.cover(edit self, frames: FrameCount) fails TooLong | OutOfFrames {
+  if frames > @longest_cover { fail TooLong { limit: @longest_cover } }
   can_run = Int.max_value() - @next_frame
   if can_run == 0 { fail OutOfFrames {} }
   @last_covered = @next_frame + max(min(frames, can_run), @frames_covered()) - 1

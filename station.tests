@@ -277,6 +277,10 @@ fn small_station(first_frame: Frame = 0) -> Station {
   Station(Schedule(key, 2, [1, 2, 3, 4, 5]), first_frame)
 }
 
+fn small_station_with(longest_cover: FrameCount) -> Station {
+  Station(Schedule(key, 2, [1, 2, 3, 4, 5]), longest_cover: longest_cover)
+}
+
 fn waits_of(station: Station) -> List<(NodeId, Int)> {
   station.waiting_times().map(wait => (wait.node, wait.frames))
 }
@@ -400,6 +404,31 @@ test "a mistaken notice doesn't freeze the set" {
   expect station.book(remove: [5]) == 0
 }
 
+test "a notice for more than 10,000 frames is refused, and changes nothing" {
+  var station = small_station()
+  expect station.short_notice(Int.max_value()) fails TooLong { limit: 10_000 }
+  expect station.full_notice(10_001) fails TooLong { limit: 10_000 }
+  expect station.last_covered is none and station == small_station()
+  expect cover_of(station.short_notice(10_000)) == (0, 9999)
+  expect station.book(remove: [5]) == 10_000
+}
+
+test "an operator can choose the longest cover" {
+  limit = each(1, 20, 20_000)
+  var station = small_station_with(longest_cover: limit)
+  run(edit station, 7)
+  expect station.full_notice(limit + 1) fails TooLong { limit }
+  expect cover_of(station.full_notice(limit)) == (7, 6 + limit)
+}
+
+test "a notice is too long even where the frame numbers run out first" {
+  var station = small_station(Int.max_value() - each(0, 3))
+  expect station.short_notice(10_001) fails TooLong { limit: 10_000 }
+  expect station.full_notice(10_001) fails TooLong { limit: 10_000 }
+}
+
+expect "{TooLong { limit: 20 }}" == "a notice can cover at most 20 frames"
+
 test "cover stops at the last frame that can run" {
   end = Int.max_value()
   var station = small_station(end - 3)
@@ -413,7 +442,7 @@ test "cover stops at the last frame that can run" {
 
 test "the frames left don't overflow after a booking for the very last frame" {
   end = Int.max_value()
-  var station = small_station()
+  var station = small_station_with(longest_cover: end)
   _ = station.short_notice(end - 1)
   expect station.book(register: [6]) == end - 1
   expect cover_of(station.full_notice(end)) == (0, end - 1)
@@ -488,7 +517,7 @@ test "a booking with no ids leaves nothing to cancel" {
 }
 
 test "a change can be cancelled until a notice covers its frame" {
-  var station = small_station()
+  var station = small_station_with(longest_cover: Int.max_value())
   run(edit station, 1)
   expect station.book(register: [6]) == 3
   _ = station.short_notice(2)

@@ -31,6 +31,7 @@ pub type RosterError = schedule.RosterError
 pub type Schedule = schedule.Schedule
 pub type SlotCount = rotation.SlotCount
 pub type Station = station.Station
+pub type TooLong = station.TooLong
 pub type TooSoon = station.TooSoon
 pub type UnknownFrame = follower.UnknownFrame
 pub type Wait = station.Wait
