@@ -1,0 +1,61 @@
+// Books ids one at a time in a built program, and compares the time with that of making the same
+// changes directly. No claim limits a booking's time.
+
+import uplink { Key, NodeId, Schedule, Station }
+
+const key: Key = [42; 16]
+const slot_count = 256
+const most_times_slower = 3
+
+// Other scripts run at the same time, and can hold up either side.
+const tries = 3
+
+type Broken { rule: Text }
+
+Broken is Shown {
+  fn text(self) -> Text { @rule }
+}
+
+fn time_of<E>(work: fn() fails E) -> Duration fails E {
+  start = Clock.monotonic()
+  work()
+  Clock.monotonic() - start
+}
+
+// The bookings are made after running a frame, unless they're due at frame 0.
+fn compare(name: Str, nodes: [NodeId], ids: [NodeId], due: Int) {
+  schedule = Schedule(key, slot_count, nodes)
+  for _ in 0..tries {
+    var direct = Station(schedule), booked = Station(schedule)
+    if due > 0 { _ = booked.advance() }
+    direct_time = time_of(() => {
+      for id in ids { direct.register(id) }
+    })
+
+    booked_time = time_of(() => {
+      for id in ids {
+        frame = booked.book(register: [id])
+        if frame != due { fail Broken { rule: "{name}: a booking gave frame {frame}" } }
+      }
+    })
+
+    Console.print("{name}: {booked_time} booked, {direct_time} direct")
+    while booked.next_frame < due { _ = booked.advance() }
+    if booked.schedule.nodes != direct.schedule.nodes {
+      fail Broken { rule: "{name}: the sets differ" }
+    }
+
+    if booked_time <= direct_time * most_times_slower { return }
+  }
+
+  fail Broken { rule: "{name}: the bookings took over {most_times_slower} times as long" }
+}
+
+fn scattered_id(n: Int) -> NodeId { u64(n) * 2_654_435_761 % (1 << 32) }
+
+fn main() {
+  compare("an empty station", [], List.filled_by(100_000, scattered_id), due: 0)
+
+  evens = List.filled_by(1_000_000, n => u64(2 * n))
+  compare("a million nodes", evens, List.filled_by(2000, n => u64(1000 * n + 1)), due: 3907)
+}
