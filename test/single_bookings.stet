@@ -23,18 +23,20 @@ fn time_of<E>(work: fn() fails E) -> Duration fails E {
 }
 
 // The bookings are made after running a frame, unless they're due at frame 0.
-fn compare(name: Str, nodes: [NodeId], ids: [NodeId], due: Int) {
+fn compare(name: Str, nodes: [NodeId], ids: [NodeId], due: Int, joins: Bool = true) {
   schedule = Schedule(key, slot_count, nodes)
   for _ in 0..tries {
     var direct = Station(schedule), booked = Station(schedule)
     if due > 0 { _ = booked.advance() }
     direct_time = time_of(() => {
-      for id in ids { direct.register(id) }
+      for id in ids {
+        if joins { direct.register(id) } else { direct.remove(id) }
+      }
     })
 
     booked_time = time_of(() => {
       for id in ids {
-        frame = booked.book(register: [id])
+        frame = if joins { booked.book(register: [id]) } else { booked.book(remove: [id]) }
         if frame != due { fail Broken { rule: "{name}: a booking gave frame {frame}" } }
       }
     })
@@ -53,7 +55,27 @@ fn compare(name: Str, nodes: [NodeId], ids: [NodeId], due: Int) {
 
 fn scattered_id(n: Int) -> NodeId { u64(n) * 2_654_435_761 % (1 << 32) }
 
+// A direct change's time depends on where its id falls, and is least at the end of the set.
+fn compare_each_order(is_later: Bool, joins: Bool) {
+  others = List.filled_by(1000, n => u64(n))
+  orders: List<(Str, List<NodeId>)> = [
+    ("ascending", List.filled_by(if joins { 200_000 } else { 20_000 }, n => u64(1000 + n))),
+    ("descending", List.filled_by(20_000, n => u64(100_000 - n))),
+    ("scattered", List.filled_by(20_000, n => 1000 + scattered_id(n))),
+  ]
+
+  for (order, ids) in orders {
+    nodes = if joins { copy others } else { copy others + ids }
+    due = if is_later { nodes.size.ceil_div(slot_count) } else { 0 }
+    compare("{order} ids {if joins { "in" } else { "out" }} at frame {due}", nodes, ids, due, joins)
+  }
+}
+
 fn main() {
+  for is_later in [false, true] {
+    for joins in [true, false] { compare_each_order(is_later, joins) }
+  }
+
   compare("an empty station", [], List.filled_by(100_000, scattered_id), due: 0)
 
   evens = List.filled_by(1_000_000, n => u64(2 * n))
