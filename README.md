@@ -97,9 +97,11 @@ station with a `longest_cover` that you could bear to wait out.
 so save `last_covered` before you broadcast a notice, and restart at a later frame. Followers stay in
 step if it restarts with the set that they last knew, and otherwise need a full notice.
 
-A booking takes time in proportion to the nodes, so put many ids in one: a million take 0.2 s. A full
-notice and a station's frame that brings in a change take such time too, as does the first short
-notice that needs a new set, at each end. Other short notices take time in proportion to their size.
+Booking one id takes about as long as registering it directly, though the first booking for a later
+frame also copies the set, which is a few milliseconds at a million nodes. A booking of several ids
+takes time in proportion to the nodes, however many it has: a million take 0.2 s. A full notice and a
+station's frame that brings in a change take such time too, as does the first short notice that needs
+a new set, at each end. Other short notices take time in proportion to their size.
 
 So that no frame allocates, each change that's still to come holds a whole set. That's 16 bytes a node
 at the station, which frees them at its first booking or notice after the change. It's 8 at a
@@ -317,6 +319,8 @@ to get right. A wrong one panics.
   over frames and over keys at such sizes, and for the gaps between the last three of 256 nodes.
 - That a frame's time stays in proportion to its slots, at a million slots (test/large.stet).
 - That short notices and a follower's frames stay fast at a million nodes (test/large_notices.stet).
+- That bookings of one id each take at most three times as long as direct changes, over runs of
+  thousands (test/single_bookings.stet).
 - Which error a refused direct change gives, which id a refused booking names, and the number in a
   `TooSoon`.
 - That a cancelled change leaves no trace when frames or notices came between its booking and its

@@ -87,6 +87,56 @@ pub fn Booking.add_flips(edit self, earlier: [NodeId]) {
   @flips = flip_all(earlier, @flips)
 }
 
+// Adds one more registration or removal.
+pub fn Booking.flip(edit self, node: NodeId) {
+  claim @frame == old @frame and @schedule.has_same_settings(old @schedule)
+  claim every other: NodeId {
+    @flips.has(other) == ((old @flips).has(other) != (other == node))
+      and @schedule.nodes.has(other) == ((old @schedule.nodes).has(other) != (other == node))
+  }
+
+  claim every other in @schedule.nodes {
+    @since(other) == if other == node { @frame } else { (old self).since(other) }
+  }
+
+  flip_node(node, @frame, edit @schedule, edit @flips, edit @waiting_since)
+}
+
+// Removes a node, or registers it with a wait that begins at `frame`. It edits a station's lists or
+// a booking's in place, which for one node is much faster than making them anew.
+pub fn flip_node(
+  node: NodeId,
+  frame: Frame,
+  edit schedule: Schedule,
+  edit flips: List<NodeId>,
+  edit waiting_since: List<Frame>,
+) {
+  require waiting_since.size == schedule.nodes.size
+  proved require ascends(flips)
+
+  claim schedule.has_same_settings(old schedule) and ascends(flips)
+  claim every other: NodeId {
+    flips.has(other) == ((old flips).has(other) != (other == node))
+      and schedule.nodes.has(other) == ((old schedule.nodes).has(other) != (other == node))
+  }
+
+  claim waiting_since.size == schedule.nodes.size
+  claim every rank, since in waiting_since {
+    other = schedule.nodes[rank]
+    since == if other == node { frame } else { since_of(other, old schedule, old waiting_since) }
+  }
+
+  if schedule.rank_of(node) is some(rank) {
+    schedule.remove(node) catch _ { never }
+    _ = waiting_since.remove(rank)
+  } else {
+    schedule.register(node) catch _ { never }
+    waiting_since.insert(schedule.rank_of(node) else never, frame)
+  }
+
+  id_lists.flip(edit flips, node)
+}
+
 // Carries over the waits of an earlier set, for the nodes that stay and aren't registered anew.
 pub fn Booking.carry_waits(edit self, before: Schedule, waiting_since: [Frame]) {
   require waiting_since.size == before.nodes.size

@@ -3,7 +3,7 @@
 
 part proofs/station
 
-import ./booking { Booking }
+import ./booking { Booking, flip_node }
 import ./id_lists { ascends, flip, flip_all }
 import ./notice { Change, Notice, Start, flips_at }
 import ./placement { NodeId }
@@ -387,6 +387,21 @@ pub fn Station.book(edit self, register: [NodeId] = [], remove: [NodeId] = []) -
   if register.is_empty() and remove.is_empty() { return frame }
 
   @free_spent_bookings()
+
+  // Only the first booking for a later frame has to copy the set, if ids come one at a time.
+  if register.size + remove.size == 1 {
+    if frame == @next_frame {
+      flip_node(flips[0], frame, edit @schedule, edit @flips, edit @waiting_since)
+      @changed_at = frame
+      return frame
+    }
+
+    if edit @bookings.last() is some(earlier) and earlier.frame == frame {
+      earlier.flip(flips[0])
+      return frame
+    }
+  }
+
   var booking = Booking(frame, @last_schedule(), flips, newcomers: register)
   if frame == @next_frame {
     booking.add_flips(@flips)
