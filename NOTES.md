@@ -35,6 +35,10 @@
 13. After any accepted cancellation, a station goes on exactly as if the bookings for that frame had
     never been made, in its frames, waiting times, frames left, later bookings and notices.
 14. Cover never reaches more frames ahead than the station's longest cover.
+15. A resumed station goes on exactly as the saved one would have, had it run to that frame with no
+    other call: in its frames, waiting times, frames left, bookings, cancellations, longest cover and
+    notices.
+16. A save holds no key and gives away no slot, and saving changes nothing.
 
 ## Other rules
 - The spec's "fair rotation" is that a frame admits only as many nodes as it has slots, from those

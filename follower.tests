@@ -224,7 +224,7 @@ type ChangesBack = Int where 0 <= it <= 2
 type SmallId = u8 where it < 8  // With few ids, steps often name the same node.
 
 // A direct change or a booking flips its nodes. `cancel` counts back from the latest change, and
-// `hear` from the latest notice.
+// `hear` from the latest notice. `restart` has the frames that the station is down for.
 type Step =
   | direct(SmallId)
   | book(SmallId, SmallId)
@@ -233,6 +233,7 @@ type Step =
   | short(FewFrames)
   | full(FewFrames)
   | hear(SmallId)
+  | restart(SmallId)
 
 data Sent { bytes: List<u8>, first: Frame, last: Frame, is_full: Bool }
 
@@ -328,9 +329,21 @@ fn World.cancel(edit self, back: Int) {
 }
 
 fn World.run_frame(edit self) {
-  frame = @station.advance()
+  expect @station.advance() == @plan.next_frame
+  expect @run_model_frame() == @station.assignment.owners
+}
+
+// The model doesn't restart, but runs on.
+fn World.restart(edit self, frames_down: Int) {
+  for _ in 0..frames_down { _ = @run_model_frame() }
+  @station = Station(@station.schedule, @plan.next_frame, @plan.longest_cover)
+  expect @station.assignment.owners.all(owner => owner is none)
+}
+
+// Returns the frame's owners.
+fn World.run_model_frame(edit self) -> List<NodeId?> {
+  frame = @plan.next_frame
   owners = Schedule(key, @plan.slots, @plan.nodes_in(frame)).owners_of(frame)
-  expect @station.assignment.owners == owners
   @plan.next_frame += 1
   for node, edit wait in @waits {
     wait = if owners.has(node) { 0 } else { wait + 1 }
@@ -340,6 +353,7 @@ fn World.run_frame(edit self) {
   }
 
   @start_waits()
+  owners
 }
 
 // Makes the changes that take effect at the next frame, which is harmless if it's done twice.
@@ -396,6 +410,7 @@ test "whatever is asked, and whatever is lost, late or repeated, all ends follow
       :run(frames) => for _ in 0..frames { world.run_frame() }
       :short(frames) => world.give_notice(frames, is_full: false)
       :full(frames) => world.give_notice(frames, is_full: true)
+      :restart(frames_down) => world.restart(frames_down)
       :hear(back) => if world.sent.get(world.sent.size - 1 - back) is some(sent) {
         world.lossy.hear(sent, world.plan)
       }
