@@ -60,6 +60,16 @@ pub spec fn Rotation.waited(self, rank: Size, frame: Frame) -> Int {
   min(frame, if since_turn < 0 { since_turn + cycle.period } else { since_turn })
 }
 
+// The frame after a node's last turn before `frame`, or 0 if it has had none.
+pub fn Rotation.wait_began(self, rank: Size, frame: Frame) -> Frame {
+  require rank < @nodes
+
+  claim result == frame - @waited(rank, frame)
+
+  cycle = @cycle(rank)
+  if frame <= cycle.phase { 0 } else { frame - (frame - cycle.phase - 1) % cycle.period }
+}
+
 // The order of precedence: the longer wait, and then the lower rank.
 pub spec fn Rotation.goes_before(self, rank: Size, other: Size, frame: Frame) -> Bool {
   require rank < @nodes, other < @nodes

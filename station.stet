@@ -1,7 +1,7 @@
 // The base station: a schedule, a frame counter, how long each node has really waited, and the
 // changes that it has booked and told its followers of.
 
-part proofs/station
+part restart, proofs/station
 
 import ./booking { Booking, flip_node }
 import ./id_lists { ascends, flip, flip_all }

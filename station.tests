@@ -646,3 +646,18 @@ test "after any accepted cancellation, a station is the one that never had those
     }
   }
 }
+
+test "skipping frames leaves a station as running them would" (
+  slot_count: FewSlots,
+  calls: List<Call>,
+) {
+  var station = Station(Schedule(key, slot_count, [1, 2, 3, 4, 5]))
+  for call in calls { _ = make(edit station, call) }
+  var ran = copy station
+  for _ in 0..30 {
+    var skipped = copy station
+    skipped.skip_to(ran.next_frame)
+    expect Station { ..skipped, assignment: ran.assignment } == ran
+    run(edit ran, 1)
+  }
+}
