@@ -75,6 +75,20 @@ pub fn Booking.new(
   Booking { frame, schedule, flips, waiting_since }
 }
 
+// The nodes whose waits it starts, in ascending order.
+pub fn Booking.newcomers(self) -> List<NodeId> {
+  claim every node: NodeId {
+    result.has(node) == (@schedule.nodes.has(node) and @since(node) == @frame)
+  }
+
+  var newcomers = List<NodeId>()
+  for rank, node in @schedule.nodes {
+    if @waiting_since[rank] == @frame { newcomers.push(node) }
+  }
+
+  newcomers
+}
+
 // Counts the flips that were made before it, for the same frame, as its own.
 pub fn Booking.add_flips(edit self, earlier: [NodeId]) {
   proved require ascends(earlier)

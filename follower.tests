@@ -336,7 +336,7 @@ fn World.run_frame(edit self) {
 // The model doesn't restart, but runs on.
 fn World.restart(edit self, frames_down: Int) {
   for _ in 0..frames_down { _ = @run_model_frame() }
-  @station = Station(@station.schedule, @plan.next_frame, @plan.longest_cover)
+  @station = Station.resume(@station.save(), key, @plan.slots, @plan.next_frame)
   expect @station.assignment.owners.all(owner => owner is none)
 }
 

@@ -5,6 +5,16 @@ import ./placement { NodeId }
 
 pub spec fn ascends(ids: [NodeId]) -> Bool { ids.strictly_sorted((a, b) => a < b) }
 
+pub fn is_ascending(ids: [NodeId]) -> Bool {
+  claim result == ascends(ids)
+
+  for i in 1..ids.size {
+    if ids[i - 1] >= ids[i] { return false }
+  }
+
+  true
+}
+
 // Returns the ids that are in just one of the two lists.
 pub fn flip_all(ids: [NodeId], flips: [NodeId]) -> List<NodeId> {
   proved require ascends(ids), ascends(flips)

@@ -4,8 +4,9 @@ const key = [u8(42); 16]
 
 fn small_station() -> Station { Station(Schedule(key, 2, [1, 2, 3, 4, 5])) }
 
-// All that an operator can carry across a restart.
-fn restarted(station: Station, frame: Frame) -> Station { Station(station.schedule, frame) }
+fn restarted(station: Station, frame: Frame) -> Station {
+  Station.resume(station.save(), key, station.schedule.slot_count, frame)
+}
 
 test "a removal that was promised still happens after a restart" {
   var station = small_station(), follower = Follower(key, 2)

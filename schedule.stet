@@ -185,6 +185,13 @@ internal fn Schedule.hash_words(self, label: Str, words: [u64]) -> u64 {
   siphash.siphash(@key, message)
 }
 
+// The same, for saves.
+internal fn Schedule.hash_bytes(self, label: Str, bytes: [u8]) -> u64 {
+  require label.size == 16
+
+  siphash.siphash(@key, concat([label, u64(@slot_count).le_bytes(), bytes]))
+}
+
 internal fn Schedule.rotation(self) -> Rotation {
   Rotation { nodes: @nodes.size, slots: @slot_count }
 }

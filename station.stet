@@ -4,11 +4,12 @@
 part restart, proofs/station
 
 import ./booking { Booking, flip_node }
-import ./id_lists { ascends, flip, flip_all }
+import ./id_lists { ascends, flip, flip_all, is_ascending }
 import ./notice { Change, Notice, Start, flips_at }
 import ./placement { NodeId }
-import ./rotation { Frame }
-import ./schedule { Assignment, RosterError, Schedule }
+import ./rotation { Frame, SlotCount }
+import ./save { InvalidSave, Save, SavedBooking }
+import ./schedule { Assignment, Key, RosterError, Schedule }
 
 pub type Station {
   pub readonly schedule: Schedule,
@@ -131,7 +132,8 @@ AlreadyCovered is Shown {
   fn text(self) -> Text { "a notice has already covered the change at frame {@frame}" }
 }
 
-// A station that restarts must carry on from the frame number that its nodes have reached.
+// A new station knows of no earlier promise, so one that restarts should use `resume`. If it can't,
+// it must still carry on from the frame number that its nodes have reached.
 pub fn Station.new(
   take schedule: Schedule,
   first_frame: Frame = 0,

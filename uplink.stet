@@ -11,6 +11,7 @@ import ./follower
 import ./notice
 import ./placement
 import ./rotation
+import ./save
 import ./schedule
 import ./station
 
@@ -22,6 +23,7 @@ pub type Frame = rotation.Frame
 pub type FrameCount = station.FrameCount
 pub type Heard = follower.Heard
 pub type Invalid = notice.Invalid
+pub type InvalidSave = save.InvalidSave
 pub type Key = schedule.Key
 pub type NodeId = placement.NodeId
 pub type NothingBooked = station.NothingBooked
@@ -31,6 +33,7 @@ pub type RosterError = schedule.RosterError
 pub type Schedule = schedule.Schedule
 pub type SlotCount = rotation.SlotCount
 pub type Station = station.Station
+pub type TooEarly = station.TooEarly
 pub type TooLong = station.TooLong
 pub type TooSoon = station.TooSoon
 pub type UnknownFrame = follower.UnknownFrame

@@ -1,0 +1,48 @@
+// What a station keeps across a restart, and the bytes that hold it.
+
+import bytes { Bytes }
+import ./placement { NodeId }
+import ./rotation { Frame }
+import ./schedule { Schedule }
+import ./station { FrameCount }
+
+// It has no assignment, as that would give slots away. The fields are as in a station.
+pub data Save {
+  next_frame: Frame,
+  changed_at: Frame,
+  last_covered: Frame?,
+  longest_cover: FrameCount,
+  nodes: List<NodeId>,
+  waiting_since: List<Frame>,
+  flips: List<NodeId>,
+  bookings: List<SavedBooking>,  // Just those that are still waiting.
+}
+
+Save is Bytes
+
+// The newcomers are the nodes whose waits it starts, which include any that it books out and in.
+pub data SavedBooking { frame: Frame, flips: List<NodeId>, newcomers: List<NodeId> }
+
+// The bytes are damaged, aren't a save, or were made with another key or slot count.
+pub data InvalidSave {}
+
+InvalidSave is Shown {
+  fn text(self) -> Text { "the bytes aren't a save of this network's" }
+}
+
+// The label keeps a save from ever passing for a notice, or a notice for a save.
+const tag_label = "uplink save     "
+
+// `network` only gives the key and the slot count, here and in `decode`.
+pub fn Save.encode(self, network: Schedule) -> List<u8> {
+  var out = bytes.encode(self)
+  out.put_le64(network.hash_bytes(tag_label, out))
+  out
+}
+
+pub fn decode(saved: [u8], network: Schedule) -> Save fails InvalidSave {
+  if saved.size < 8 { fail InvalidSave {} }
+  body = saved[..saved.size - 8]
+  if saved.load_le64(body.size) != network.hash_bytes(tag_label, body) { fail InvalidSave {} }
+  bytes.try_decode<Save>(body) else fail InvalidSave {}
+}
