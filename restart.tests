@@ -1,4 +1,7 @@
-import ./uplink { Follower, Frame, Schedule, Station }
+import codec
+import ./uplink {
+  Cancelled, Follower, Frame, Invalid, InvalidSave, Schedule, Station, TooEarly, TooLong, TooSoon,
+}
 
 const key = [u8(42); 16]
 
@@ -18,3 +21,147 @@ test "a removal that was promised still happens after a restart" {
   expect station.schedule.nodes == [1, 2, 3, 4]
   expect follower.hear(station.short_notice(5)) == :accepted
 }
+
+fn waits_of(station: Station) -> List<(u64, Int)> {
+  station.waiting_times().map(wait => (wait.node, wait.frames))
+}
+
+// After frame 0, node 5 is booked out for frame 3, a full notice covers frames 1 to 10, and node 6
+// is booked in for frame 11.
+data Scene { station: Station, full: List<u8>, saved: List<u8> }
+
+fn scene() -> Scene {
+  var station = small_station()
+  _ = station.advance()
+  expect station.book(remove: [5]) == 3
+  full = station.full_notice(10)
+  expect station.book(register: [6]) == 11
+  Scene { saved: station.save(), station, full }
+}
+
+test "a station that resumes past its cover has made its changes, and its follower is in step" {
+  var follower = Follower(key, 2), ran_on = scene().station
+  expect follower.hear(scene().full) == :accepted
+  while ran_on.next_frame < 11 { _ = ran_on.advance() }
+
+  var station = Station.resume(scene().saved, key, 2, frame: 11)
+  expect waits_of(station) == [(1, 0), (2, 1), (3, 0), (4, 1), (6, 0)]
+  expect station.frames_until_change() == 0 and station.assignment.owners == [none, none]
+  short = station.short_notice(5)
+  expect short == ran_on.short_notice(5)
+  expect follower.hear(short) == :accepted and follower.owners_of(11) == [2, 6]
+  expect station.advance() == 11 and station.assignment.owners == [2, 6]
+}
+
+test "a station that resumes inside its cover keeps that, and its waiting changes" {
+  var station = Station.resume(scene().saved, key, 2, frame: 2)
+  expect waits_of(station) == [(1, 1), (2, 0), (3, 1), (4, 0), (5, 2)]
+  expect station.last_covered == 10
+  expect station.register(7) fails TooSoon { frames_left: 9 }
+  expect station.cancel(11) == Cancelled { registered: [6], removed: [] }
+  expect station.advance() == 2 and station.assignment.owners == [5, 1]
+  expect station.advance() == 3 and station.assignment.owners == [2, 4]
+}
+
+test "a station resumes at any frame, however far ahead" {
+  var station = Station.resume(scene().saved, key, 2, frame: 1 << 62)
+  expect waits_of(station) == [(1, 1), (2, 0), (3, 0), (4, 2), (6, 1)]
+  expect station.advance() == 1 << 62 and station.assignment.owners == [4, 1]
+
+  var at_the_end = restarted(station, Int.max_value() - 1)
+  _ = at_the_end.advance()
+  expect restarted(station, Int.max_value()).save() == at_the_end.save()
+  expect restarted(at_the_end, Int.max_value()).save() == at_the_end.save()
+}
+
+// Operators keep their saves across an upgrade, so don't renew these bytes.
+test "a save from the first release still resumes" {
+  saved = codec.from_hex(
+    "88ae00fd0a0a15c8312c37f43914c1d9f04019102745010001000000a203ae00497faca341054003410641060b0a"
+      + "450102030405018617561c1aeb1c41"
+  ) else panic("that isn't hex")
+  expect Station.resume(saved, key, 2, frame: 2) == restarted(scene().station, 2)
+}
+
+test "a station can't resume at a frame that it had already run" {
+  expect Station.resume(scene().saved, key, 2, frame: 1) succeeds
+  expect Station.resume(scene().saved, key, 2, frame: 0) fails TooEarly { next_frame: 1 }
+}
+
+fn with_bit_flipped(take bytes: List<u8>, bit: Int) -> List<u8> {
+  bytes[bit / 8] ^= u8(1) << (bit % 8)
+  bytes
+}
+
+test "a save that's damaged, or from another network, is invalid, even if it's too early" {
+  saved = scene().saved
+  frame = each(0, 1)
+  damaged = List.filled_by(8 * saved.size, bit => with_bit_flipped(saved, bit))
+    + List.filled_by(saved.size, size => copy saved[..size])
+    + List.filled_by(256, byte => saved + [u8(byte)])
+  for bytes in damaged {
+    expect Station.resume(bytes, key, 2, frame) fails InvalidSave {}
+  }
+
+  expect Station.resume(saved, key, each(3, 1 << 40), frame) fails InvalidSave {}
+  expect Station.resume(saved, [43; 16], 2, frame) fails InvalidSave {}
+}
+
+test "a notice isn't a save, and a save isn't a notice" {
+  var follower = Follower(key, 2)
+  expect Station.resume(scene().full, key, 2, frame: 1) fails InvalidSave {}
+  expect follower.hear(scene().saved) fails Invalid {}
+}
+
+test "a save shows nothing of the key or the slots, but for its tag" {
+  saves = [key, [43; 16]].map(secret => {
+    var station = Station(Schedule(secret, 4, [1, 2, 3, 4, 5, 6, 7, 8, 9]))
+    _ = station.advance()
+    _ = station.book(register: [10])
+    _ = station.short_notice(5)
+    saved = station.save()
+    (copy saved[..saved.size - 8], station.assignment.owners)
+  })
+
+  expect saves[0].0 == saves[1].0 and saves[0].1 != saves[1].1
+}
+
+test "a resumed station keeps its longest cover" {
+  var station = restarted(Station(Schedule(key, 2, [1, 2, 3, 4, 5]), longest_cover: 20), 7)
+  expect station.short_notice(21) fails TooLong { limit: 20 }
+  short = station.short_notice(20)
+  expect short.le64(0) == 7 and short.le64(8) == 26 and station.last_covered == 26
+}
+
+// Returns whether the station let node 0 join or leave.
+fn try_to_toggle(edit station: Station) -> Bool {
+  is_in = station.waiting_time(0) is not none
+  (if is_in { station.remove(0) } else { station.register(0) }) catch TooSoon(_) { return false }
+  true
+}
+
+test "restarting before every frame lets in no more changes, and stretches no wait" {
+  set_time_limit(120s)
+  var station = Station(Schedule(key, 16, List.filled_by(1000, n => u64(n + 1))))
+  var steady = copy station, accepted = List<Frame>(), longest = 0, saved = List<u8>()
+  for frame in 0..5000 {
+    saved = station.save()
+    station = Station.resume(saved, key, 16, frame)
+    if try_to_toggle(edit station) { accepted.push(frame) }
+    _ = try_to_toggle(edit steady)
+
+    expect station.advance() == steady.advance()
+    expect station.assignment.owners == steady.assignment.owners
+    waits = station.waiting_times()
+    expect waits == steady.waiting_times()
+    for wait in waits { longest = max(longest, wait.frames) }
+  }
+
+  expect accepted == List.filled_by(80, n => 63 * n) and longest == 122
+  for bit in 0..8 * saved.size {
+    expect Station.resume(with_bit_flipped(saved, bit), key, 16, 4999) fails InvalidSave {}
+  }
+}
+
+expect "{TooEarly { next_frame: 1 }}" == "the saved station can't resume before frame 1"
+expect "{InvalidSave {}}" == "the bytes aren't a save of this network's"

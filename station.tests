@@ -661,3 +661,35 @@ test "skipping frames leaves a station as running them would" (
     run(edit ran, 1)
   }
 }
+
+test "a save that no station could have made is invalid, even with the right tag" {
+  var station = small_station()
+  run(edit station, 1)
+  _ = station.book(remove: [5])
+  _ = station.short_notice(10)
+  _ = station.book(register: [6])
+  good = station.to_save()
+  expect Station.resume(good.encode(station.schedule), key, 2, 1) succeeds
+
+  out = good.bookings[0]
+  broken = [
+    Save { ..good, changed_at: 2 },
+    Save { ..good, longest_cover: 9 },
+    Save { ..good, last_covered: Int.max_value(), longest_cover: Int.max_value() },
+    Save { ..good, last_covered: 2 },  // The second change would have joined the first.
+    Save { ..good, nodes: [1, 2, 3, 5, 4] },
+    Save { ..good, waiting_since: [1, 0, 1, 0] },
+    Save { ..good, waiting_since: [1, 0, 1, 0, 1] },
+    Save { ..good, flips: [1] },  // The set didn't change at the next frame.
+    Save { ..good, bookings: [SavedBooking { ..out, frame: 1 }] },
+    Save { ..good, bookings: [SavedBooking { ..out, frame: 2 }] },  // The bound is 3.
+    Save { ..good, bookings: [out, out] },
+    Save { ..good, bookings: [SavedBooking { ..out, flips: [5, 4] }] },
+    Save { ..good, bookings: [SavedBooking { ..out, flips: [6] }] },  // Its wait has no start.
+  ]
+
+  frame = each(0, 1)
+  for saved in broken {
+    expect Station.resume(saved.encode(station.schedule), key, 2, frame) fails InvalidSave {}
+  }
+}
