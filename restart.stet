@@ -134,12 +134,7 @@ fn Station.skip_within_set(edit self, frame: Frame) {
   proved require frame > @next_frame
   proved require @spent == @bookings.size or frame <= @bookings[@spent].frame
 
-  turns = @schedule.rotation()
-  for rank, edit since in @waiting_since {
-    began = turns.wait_began(rank, frame)
-    if began > @next_frame { since = began }
-  }
-
+  skip_waits(@schedule.rotation(), @next_frame, frame, edit @waiting_since)
   @next_frame = frame
   if not @flips.is_empty() {
     @flips.clear()
@@ -147,8 +142,28 @@ fn Station.skip_within_set(edit self, frame: Frame) {
   }
 
   if edit @bookings.get(@spent) is some(booking) and booking.frame == frame {
+    prove every since in @waiting_since { since > @changed_at }
     booking.bring_in(edit @schedule, edit @flips, edit @waiting_since)
+    prove every rank, since in @waiting_since {
+      @schedule.nodes.has(@schedule.nodes[rank]) and since > @changed_at
+    }
+
     @changed_at = frame
     @spent += 1
+  }
+}
+
+// Restarts the waits of the nodes that have a turn in the frames `first..end`.
+fn skip_waits(turns: rotation.Rotation, first: Frame, end: Frame, edit waiting_since: [Frame]) {
+  require waiting_since.size == turns.nodes
+
+  claim every rank, since in waiting_since {
+    began = end - turns.waited(rank, end)
+    since == if began > first { began } else { (old waiting_since)[rank] }
+  }
+
+  for rank, edit since in waiting_since {
+    began = turns.wait_began(rank, end)
+    if began > first { since = began }
   }
 }
