@@ -10,8 +10,9 @@ import ./follower { Follower, Heard }
 import ./notice
 import ./placement { NodeId }
 import ./rotation { Frame }
+import ./save
 import ./schedule { Assignment, Key, Schedule }
-import ./station { FrameCount, Station }
+import ./station { FrameCount, Station, TooEarly, run_begins, run_goes_on, runs_agree }
 
 // One end of the link, after any history at all.
 pub data End { schedule: Schedule, assignment: Assignment }
@@ -106,6 +107,32 @@ pub fn cancelling_undoes(edit station: Station, bookings: [(List<NodeId>, List<N
   }
 
   _ = station.cancel(frame) catch _ {}
+}
+
+// A station that's saved, and resumed at any later frame, is the one that runs on to that frame.
+pub fn resumes_as_if_it_ran(edit station: Station, key: Key, frame: Frame) -> ProofOnly<Bool> {
+  proved require station.schedule.has_same_settings(Schedule(key, station.schedule.slot_count))
+
+  claim if frame < old station.next_frame { fails TooEarly } else { succeeds and result }
+
+  saved = station.save()
+
+  // Only the proof needs this, but a proof can't take it that such a call returns.
+  contents = save.decode(saved, station.schedule)
+  prove save.decode(saved, Schedule(key, station.schedule.slot_count)) == contents
+  resumed = Station.resume(saved, key, station.schedule.slot_count, frame)
+  prove resumed.has_run_from(station)
+  proof run_begins(station)
+  while station.next_frame < frame {
+    invariant station.has_run_from(old station) and station.next_frame <= frame
+
+    spec before = station
+    _ = station.advance()
+    proof run_goes_on(old station, before, station)
+  }
+
+  proof runs_agree(old station, resumed, station)
+  proof_only(resumed.goes_on_as(station))
 }
 
 // The most frames that the present set can add to a wait.

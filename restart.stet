@@ -10,12 +10,37 @@ TooEarly is Shown {
 }
 
 // Returns bytes to resume from. They hold no key, and give away no slot.
-pub fn Station.save(self) -> List<u8> { @to_save().encode(@schedule) }
+pub fn Station.save(self) -> List<u8> {
+  claim save.decode(result, @schedule) returns contents and @is_saved_as(contents)
+
+  contents = @to_save()
+  proof save.reads_back(contents, @schedule, @schedule)
+  contents.encode(@schedule)
+}
 
 // Returns the saved station as it would be had it run up to the frame that the nodes have reached,
 // but with an idle assignment.
 pub fn Station.resume(saved: [u8], key: Key, slot_count: SlotCount, frame: Frame) -> Station
     fails InvalidSave | TooEarly {
+  claim if succeeds {
+    result.next_frame == frame and every owner in result.assignment.owners { owner is none }
+  }
+
+  claim if save.decode(saved, Schedule(key, slot_count)) returns contents {
+    every start: Station {
+      if start.is_saved_as(contents)
+          and start.schedule.has_same_settings(Schedule(key, slot_count)) {
+        if frame < start.next_frame {
+          fails TooEarly
+        } else {
+          succeeds and result.has_run_from(start)
+        }
+      }
+    }
+  } else {
+    fails InvalidSave
+  }
+
   network = Schedule(key, slot_count)
   var station = restore(save.decode(saved, network), network) else fail InvalidSave {}
   if frame < station.next_frame { fail TooEarly { next_frame: station.next_frame } }
@@ -25,6 +50,8 @@ pub fn Station.resume(saved: [u8], key: Key, slot_count: SlotCount, frame: Frame
 }
 
 fn Station.to_save(self) -> Save {
+  claim @is_saved_as(result)
+
   Save {
     next_frame: @next_frame,
     changed_at: @changed_at,
@@ -45,6 +72,17 @@ fn Station.to_save(self) -> Save {
 fn restore(take saved: Save, network: Schedule) -> Station? {
   proved require network.nodes.is_empty()
 
+  claim if result is some(station) {
+    station.next_frame == old saved.next_frame
+      and every owner in station.assignment.owners { owner is none }
+  }
+
+  claim every start: Station {
+    if start.is_saved_as(old saved) and start.schedule.has_same_settings(network) {
+      result is some(station) and station.has_run_from(start)
+    }
+  }
+
   next_frame = saved.next_frame
   if saved.changed_at > next_frame { return none }
   if saved.last_covered is some(last) {
@@ -54,6 +92,14 @@ fn restore(take saved: Save, network: Schedule) -> Station? {
   if not (is_ascending(saved.nodes) and is_ascending(saved.flips)) { return none }
   if not saved.flips.is_empty() and saved.changed_at != next_frame { return none }
   schedule = network.flipped(saved.nodes)
+  prove every start: Station {
+    if start.is_saved_as(saved) and start.schedule.has_same_settings(network) {
+      identical(start.schedule, schedule)
+    }
+  } by {
+    same_set(start.schedule, schedule)
+  }
+
   if not has_possible_waits(saved, schedule.rotation()) { return none }
 
   Station {
@@ -71,6 +117,12 @@ fn restore(take saved: Save, network: Schedule) -> Station? {
 
 // Whether the part of each wait that has passed since the last change is what the turns give.
 fn has_possible_waits(saved: Save, turns: rotation.Rotation) -> Bool {
+  claim result
+    == (saved.waiting_since.size == turns.nodes and every rank, since in saved.waiting_since {
+      max(since, saved.changed_at)
+        == max(saved.next_frame - turns.waited(rank, saved.next_frame), saved.changed_at)
+    })
+
   if saved.waiting_since.size != turns.nodes { return false }
   for rank, since in saved.waiting_since {
     began = turns.wait_began(rank, saved.next_frame)
@@ -81,8 +133,25 @@ fn has_possible_waits(saved: Save, turns: rotation.Rotation) -> Bool {
 }
 
 fn restore_bookings(saved: Save, schedule: Schedule) -> List<Booking>? {
+  claim every start: Station {
+    if start.is_saved_as(saved) and identical(start.schedule, schedule) {
+      result is some(bookings)
+        and bookings.size == saved.bookings.size
+        and every at, booking in bookings { identical(booking, start.bookings[start.spent + at]) }
+    }
+  }
+
+  claim if result is some(bookings) { can_wait(bookings, saved, schedule) }
+
   var bookings = List<Booking>()
   for at, change in saved.bookings {
+    invariant bookings.size == at and can_wait(bookings, saved, schedule)
+    invariant every start: Station {
+      if start.is_saved_as(saved) and identical(start.schedule, schedule) {
+        every done, booking in bookings { identical(booking, start.bookings[start.spent + done]) }
+      }
+    }
+
     if change.frame <= saved.next_frame { return none }
     booking = if at == 0 {
       try restore_booking(change, schedule, saved.changed_at)
@@ -104,9 +173,29 @@ fn restore_booking(change: SavedBooking, before: Schedule, began: Frame) -> Book
     booking.frame == change.frame and booking.follows(before, began)
   }
 
+  claim every booked: Booking {
+    if is_booking_of(change, booked) and booked.follows(before, began) {
+      result is some(booking) and identical(booking, booked)
+    }
+  }
+
   bound = before.nodes.size.ceil_div(before.slot_count)
   if change.frame - began < max(bound, 1) or not is_ascending(change.flips) { return none }
   booking = Booking(change.frame, before, change.flips, change.newcomers)
+  prove every booked: Booking {
+    if is_booking_of(change, booked) and booked.follows(before, began) {
+      identical(booking, booked)
+    }
+  } by {
+    same_set(booked.schedule, booking.schedule)
+    prove every rank, node in booking.schedule.nodes {
+      booking.waiting_since[rank]
+        == booking.since(node)
+        == booked.since(node)
+        == booked.waiting_since[rank]
+    }
+  }
+
   for node in change.flips {
     if booking.schedule.rank_of(node) is some(rank)
         and booking.waiting_since[rank] != change.frame {
@@ -122,10 +211,30 @@ fn restore_booking(change: SavedBooking, before: Schedule, began: Frame) -> Book
 fn Station.skip_to(edit self, frame: Frame) {
   require frame >= @next_frame
 
+  claim @next_frame == frame and identical(@assignment, old @assignment)
+  claim every start: Station {
+    if (old self).has_run_from(start) { @has_run_from(start) }
+  }
+
   while @next_frame < frame {
+    invariant @next_frame <= frame and identical(@assignment, old @assignment)
+    invariant @longest_cover == old @longest_cover and @last_covered == old @last_covered
+    invariant @next_frame >= old @next_frame and @changed_at >= old @changed_at
+    invariant @changed_at == old @changed_at
+      or every since in @waiting_since { since > old @changed_at }
+    invariant every start: Station {
+      if (old self).has_run_from(start) { @has_run_from(start) }
+    }
+
     decreases frame - @next_frame
 
+    spec before = self
     @skip_within_set(min(frame, @bookings.get(@spent)?.frame else frame))
+    prove every start: Station {
+      if before.has_run_from(start) { @has_run_from(start) }
+    } by {
+      run_goes_on(start, before, self)
+    }
   }
 }
 
@@ -133,6 +242,9 @@ fn Station.skip_to(edit self, frame: Frame) {
 fn Station.skip_within_set(edit self, frame: Frame) {
   proved require frame > @next_frame
   proved require @spent == @bookings.size or frame <= @bookings[@spent].frame
+
+  claim @next_frame == frame and @is_step_from(old self)
+  claim identical(@assignment, old @assignment)
 
   skip_waits(@schedule.rotation(), @next_frame, frame, edit @waiting_since)
   @next_frame = frame

@@ -46,3 +46,10 @@ pub fn decode(saved: [u8], network: Schedule) -> Save fails InvalidSave {
   if saved.load_le64(body.size) != network.hash_bytes(tag_label, body) { fail InvalidSave {} }
   bytes.try_decode<Save>(body) else fail InvalidSave {}
 }
+
+// Any station with the same key and slot count reads the save that was written.
+pub proof fn reads_back(saved: Save, writer: Schedule, reader: Schedule) {
+  require writer.has_same_settings(reader)
+
+  claim decode(saved.encode(writer), reader) == saved
+}

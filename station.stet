@@ -1,9 +1,9 @@
 // The base station: a schedule, a frame counter, how long each node has really waited, and the
 // changes that it has booked and told its followers of.
 
-part restart, proofs/station
+part restart, proofs/restart, proofs/station
 
-import ./booking { Booking, flip_node }
+import ./booking { Booking, flip_node, since_of }
 import ./id_lists { ascends, flip, flip_all, is_ascending }
 import ./notice { Change, Notice, Start, flips_at }
 import ./placement { NodeId }
@@ -670,6 +670,7 @@ pub fn Station.advance(edit self) -> Frame fails OutOfFrames {
     @frames_until_change() == (old self).frames_until_change() - 1
   }
 
+  claim if succeeds { @is_step_from(old self) }
   claim if succeeds { @assignment.owners == (old @schedule).owners_of(result) }
   claim if succeeds {
     every node in @schedule.nodes {
