@@ -121,10 +121,10 @@ pub fn resumes_as_if_it_ran(edit station: Station, key: Key, frame: Frame) -> Pr
   contents = save.decode(saved, station.schedule)
   prove save.decode(saved, Schedule(key, station.schedule.slot_count)) == contents
   resumed = Station.resume(saved, key, station.schedule.slot_count, frame)
-  prove resumed.has_run_from(station)
   proof run_begins(station)
   while station.next_frame < frame {
-    invariant station.has_run_from(old station) and station.next_frame <= frame
+    // Both stations have run from the saved one, and that leaves only one state for each frame.
+    invariant station.has_run_from(old station)
 
     spec before = station
     _ = station.advance()

@@ -97,7 +97,7 @@ fn restore(take saved: Save, network: Schedule) -> Station? {
       identical(start.schedule, schedule)
     }
   } by {
-    same_set(start.schedule, schedule)
+    history_leaves_no_trace(start.schedule, schedule)
   }
 
   if not has_possible_waits(saved, schedule.rotation()) { return none }
@@ -187,7 +187,7 @@ fn restore_booking(change: SavedBooking, before: Schedule, began: Frame) -> Book
       identical(booking, booked)
     }
   } by {
-    same_set(booked.schedule, booking.schedule)
+    history_leaves_no_trace(booked.schedule, booking.schedule)
     prove every rank, node in booking.schedule.nodes {
       booking.waiting_since[rank]
         == booking.since(node)
@@ -217,14 +217,9 @@ fn Station.skip_to(edit self, frame: Frame) {
   }
 
   while @next_frame < frame {
-    invariant @next_frame <= frame and identical(@assignment, old @assignment)
-    invariant @longest_cover == old @longest_cover and @last_covered == old @last_covered
     invariant @next_frame >= old @next_frame and @changed_at >= old @changed_at
     invariant @changed_at == old @changed_at
       or every since in @waiting_since { since > old @changed_at }
-    invariant every start: Station {
-      if (old self).has_run_from(start) { @has_run_from(start) }
-    }
 
     decreases frame - @next_frame
 
@@ -256,10 +251,6 @@ fn Station.skip_within_set(edit self, frame: Frame) {
   if edit @bookings.get(@spent) is some(booking) and booking.frame == frame {
     prove every since in @waiting_since { since > @changed_at }
     booking.bring_in(edit @schedule, edit @flips, edit @waiting_since)
-    prove every rank, since in @waiting_since {
-      @schedule.nodes.has(@schedule.nodes[rank]) and since > @changed_at
-    }
-
     @changed_at = frame
     @spent += 1
   }

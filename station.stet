@@ -9,7 +9,7 @@ import ./notice { Change, Notice, Start, flips_at }
 import ./placement { NodeId }
 import ./rotation { Frame, SlotCount }
 import ./save { InvalidSave, Save, SavedBooking }
-import ./schedule { Assignment, Key, RosterError, Schedule }
+import ./schedule { Assignment, Key, RosterError, Schedule, history_leaves_no_trace }
 
 pub type Station {
   pub readonly schedule: Schedule,
@@ -581,7 +581,7 @@ fn Station.work_out_fingerprint(self) -> u64 {
   prove every other: Schedule {
     if other.leads_to(@schedule, @flips) { identical(other, earlier) }
   } by {
-    schedule.history_leaves_no_trace(other, earlier)
+    history_leaves_no_trace(other, earlier)
   }
 
   notice.fingerprint(earlier)

@@ -35,11 +35,7 @@ spec fn Station.awaits_rest_of(self, other: Station) -> Bool {
 spec fn Station.since_by(self, node: NodeId, frame: Frame, made: Int) -> Int {
   decreases made
 
-  if not (@spent < made <= @bookings.size) {
-    began = frame - @schedule.waited(node, frame)
-    return if began > @next_frame { began } else { since_of(node, @schedule, @waiting_since) }
-  }
-
+  if not (@spent < made <= @bookings.size) { return @since_in_set(node, frame) }
   booking = @bookings[made - 1]
   began = frame - booking.schedule.waited(node, frame)
   if began > booking.frame {
@@ -75,7 +71,7 @@ internal spec fn Station.has_run_from(self, start: Station) -> Bool {
     }
 }
 
-// The same, over at least one frame, and up to the next change at the furthest.
+// The same, for one step. That's at least one frame, and goes no further than the next change.
 internal spec fn Station.is_step_from(self, before: Station) -> Bool {
   opaque
 
@@ -109,13 +105,14 @@ internal spec fn Station.is_step_from(self, before: Station) -> Bool {
     }
 }
 
+// The frame that a node's wait will have begun with by `frame`, if the present set stands until
+// then.
 spec fn Station.since_in_set(self, node: NodeId, frame: Frame) -> Int {
   began = frame - @schedule.waited(node, frame)
   if began > @next_frame { began } else { since_of(node, @schedule, @waiting_since) }
 }
 
-// A node's last turn before a later frame is also its last before an earlier one, if it's that
-// early.
+// If a node has no turn from one frame to a later one, its last turn is the same for both.
 proof fn turn_stays_last(network: Schedule, node: NodeId, frame: Frame, later: Frame) {
   require network.nodes.has(node), frame <= later
   decreases later
@@ -123,10 +120,7 @@ proof fn turn_stays_last(network: Schedule, node: NodeId, frame: Frame, later: F
   claim later - network.waited(node, later) > frame
     or later - network.waited(node, later) == frame - network.waited(node, frame)
 
-  if later > frame {
-    turn_stays_last(network, node, frame, later - 1)
-    schedule.waits_are_counted(network, node, later - 1)
-  }
+  if later > frame { turn_stays_last(network, node, frame, later - 1) }
 }
 
 internal proof fn run_begins(station: Station) { claim station.has_run_from(station) }
@@ -162,14 +156,6 @@ internal proof fn runs_agree(start: Station, a: Station, b: Station) {
   require a.has_run_from(start), b.has_run_from(start), a.next_frame == b.next_frame
 
   claim a.goes_on_as(b)
-}
-
-proof fn same_set(a: Schedule, b: Schedule) {
-  require a.is_same_network(b)
-
-  claim identical(a, b)
-
-  schedule.history_leaves_no_trace(a, b)
 }
 
 // A station's claims about its waiting changes.
