@@ -10,9 +10,9 @@
 1. No two nodes are given the same slot in a frame, and no node is given two.
 2. Nobody is given a slot that the frame doesn't have.
 3. While the registered set stays the same, no node goes more than nodes ÷ slots frames, rounded up,
-   without a slot. That's the set's bound. Whatever an operator asks of a running station, directly
-   or by booking, no wait spans more than one change, so none is over (old bound − 1) +
-   (new bound − 1) frames.
+   without a slot. That's the set's bound. Whatever an operator asks of a running or resumed
+   station, directly or by booking, no wait spans more than one change, so none is over
+   (old bound − 1) + (new bound − 1) frames.
 4. Two ends with the same key, slot count and registered set agree on every frame, whatever each
    did before. Agreement comes before the bound.
 5. Of the nodes admitted to a frame that want the same slot, the one that has waited longest gets
@@ -25,7 +25,8 @@
    time in proportion to the nodes.
 8. To someone without the key, every way of placing a frame's nodes in its slots is equally likely,
    as far as the hash is random. Notices tell such a listener nothing about slots.
-9. Once a notice has covered a frame, a running station never changes who is registered in it.
+9. Once a notice has covered a frame, a station never changes who is registered in it, even after
+   it resumes from its latest save.
 10. Whatever notices are lost, late, repeated, reordered or tampered with, a follower either works
     out a frame exactly as its station does, or says that it doesn't know, as far as the hash is
     sound.
@@ -62,6 +63,9 @@
   frame, as all nodes do at a new station.
 - A notice is too long by the frames that were asked for, even if the frame numbers would have run
   out first.
+- A resumed station counts the frames that it was down for as run, so waiting times leave out the
+  slots that nodes lost then.
+- A station can resume at frame 2^63 - 1, though it can't run it.
 - A follower whose missed changes cancel out accepts a short notice.
 - A follower that doesn't know a frame leaves the assignment as it was.
 - An id that's repeated in the list given to a new schedule counts once.

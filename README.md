@@ -45,11 +45,11 @@ accept, so only pass on those that it accepts.** demo/main.stet shows such a cha
 | `schedule.has_turn(id, frame)` | Says whether a node has a slot, with no hashing, so that it can sleep if not. |
 | `schedule.preferred_slot(id, frame)` | The slot that a node asks for. |
 | `assignment.owners`, `slot_of(id)` | Each slot's owner, or one node's slot. |
-| `Station(schedule, first_frame, longest_cover)` | Adds a frame counter and waiting times. The longest cover is the most frames that a notice may be for: 10,000 by default, and at least 1. After a restart, pass the frame that the nodes have reached, as the default is 0. |
+| `Station(schedule, first_frame, longest_cover)` | Adds a frame counter and waiting times. The longest cover is the most frames that a notice may be for: 10,000 by default, and at least 1. The first frame is 0 by default. After a restart, [resume](#restarting-a-station) instead. |
 | `station.register(id)`, `remove(id)` | As on a schedule, but a change that's otherwise valid fails with `TooSoon { frames_left }` unless a booking would take effect at the next frame. |
 | `station.frames_until_change()` | How many more frames must run before a booking would take effect. It's 0 when a direct change would be accepted. |
 | `station.advance()` | Runs the next frame into `station.assignment`, and returns its number. Then it brings in any change that's booked for the frame after. |
-| `station.waiting_time(id)`, `waiting_times()` | Frames since a node's last slot, or since it was registered or the station was started, if that's later. |
+| `station.waiting_time(id)`, `waiting_times()` | Frames since a node's last slot, or since it was registered or the station was first made, if that's later. |
 
 ## Bookings and notices
 The operator books changes ahead, and the station broadcasts notices, each of which promises who is
@@ -92,10 +92,6 @@ A booking gets the earliest frame that hasn't run, isn't covered, isn't before a
 and keeps to the [spacing rule](#how-long-a-node-waits). Bookings for the same frame are one change.
 **A notice can't be taken back, so a long cover holds off every change, even a removal.** Make the
 station with a `longest_cover` that you could bear to wait out.
-
-**Restart a station past the last frame covered.** It knows nothing of earlier bookings or notices,
-so save `last_covered` before you broadcast a notice, and restart at a later frame. Followers stay in
-step if it restarts with the set that they last knew, and otherwise need a full notice.
 
 Booking one id takes about as long as registering it directly, though the first booking for a later
 frame also copies the set, which is a few milliseconds at a million nodes. A booking of several ids
@@ -180,6 +176,58 @@ For example, take a key of 16 bytes of 42, two slots and nodes 1 to 5.
 | Full, for frames 0 to 9 | 0, 9, 1, 5, 1, 2, 3, 4, 5, 0xafaa90cc58ae2ae2 |
 | Short, for frames 5 to 10, with node 6 joining at 10 | 5, 10, 0, 0xded457d0127213b6, 10, 1, 6, 0x2efb23ca5a849ae2 |
 
+## Restarting a station
+Save the station as bytes, and resume from them at the frame that the nodes have reached, whether
+that's covered or not. It goes on exactly as if it had run all along, with no other call.
+
+```stet
+import io
+import radio/uplink { Key, Schedule, Station }
+
+fn main() {
+  key: Key = [42; 16]
+  var station = Station(Schedule(key, slot_count: 2, nodes: [1, 2, 3, 4, 5]))
+  _ = station.advance()
+  _ = station.book(remove: [5])  // That's frame 3.
+  notice = station.full_notice(10)
+  io.save("station", station.save())
+  Console.print("now it's safe to broadcast those {notice.size} bytes")
+
+  // After a restart, when the nodes have reached frame 11. Node 5 has gone.
+  resumed = Station.resume(io.read("station"), key, slot_count: 2, frame: 11)
+  Console.print("{resumed.schedule.nodes}")
+}
+```
+
+| Call | What it does |
+|-|-|
+| `station.save()` | Returns bytes that hold the set, the waits, the waiting changes, the cover and the longest cover. It changes nothing. |
+| `Station.resume(saved, key, slot_count, frame)` | Returns the station with `frame` as its next, and an idle assignment. It fails with `InvalidSave` if the bytes are damaged, aren't a save, or are from another key or slot count. Otherwise it fails with `TooEarly { next_frame }` if `frame` is before the saved station's next. |
+
+**Save after each call that changes a promise, and have the bytes on disk before you tell anyone.**
+Those calls are an accepted registration, removal, booking or cancellation, and a notice that moves
+`last_covered`. Frames need no save, even one that brings in a change, and nor does a notice that
+stays inside the saved cover. So to save less often, cover further now and then.
+
+**A stale save loses whatever was asked after it, and `resume` can't tell.** Later bookings and
+changes are forgotten, so a removed node gets slots again, and a cancelled change comes back. Later
+cover is forgotten too. Followers that heard it may then work out frames with another set, and
+transmit over other nodes with no warning, until it ends.
+
+**A new station knows of no earlier promise,** so it has all those risks. It also loses the waits, and
+[when its set last changed](#how-long-a-node-waits). If you have no good save, start one past the last
+frame that any notice may have covered, and never back at frame 0, where old notices could be replayed.
+Followers stay in step if it has the set that they last knew, and otherwise need a full notice.
+
+A save holds no key and gives away no slot, though it doesn't hide ids or waits. It ends with a keyed
+tag, like a notice's but with the label `uplink save`. Any node has the key to forge that, so keep
+saves where only the operator can write.
+
+Saving and resuming each take time in proportion to the nodes, for the present set and for each waiting
+change, however many frames are skipped. Together they take under 0.1 s for a million nodes and one
+change. Resuming also makes an assignment. A save has at most about 16 bytes a node, plus its changes'
+ids.
+
 ## How a frame is worked out
 1. **Rotation.** The ids, in ascending order, are cut into one team for each slot. The teams are as
    equal as they can be, with the small ones first. Frame f admits member f mod size of each team.
@@ -232,13 +280,15 @@ its present set refuses changes until that set has stood for its bound.** There'
 for a removal. So book your changes, or keep them until `frames_until_change()` is 0 and make them
 together. A booked set has to stand for its bound too.
 
-A restarted station doesn't know when its set last changed. It accepts changes before its first
-frame, and then counts the set's bound from that frame. So a change that's made by restarting can add
-up to another bound − 1 frames to a wait.
+A resumed station keeps to that rule, and counts the frames that it was down for as if it had run them.
+A new station doesn't know when its set last changed. It accepts changes before its first frame, and
+then counts the set's bound from that frame. So each change that's made by starting a new station can
+add up to another bound − 1 frames to a wait.
 
 ## What's proved
-These hold for every key, slot count, set and frame. Those about a station hold until it restarts,
-and those about a follower assume that it has its station's key and slot count.
+These hold for every key, slot count, set and frame. Those about a station end if it's replaced by a
+new one or from a stale save, and those about a follower assume that it has its station's key and slot
+count.
 
 **Frames**
 - A slot has at most one owner. A node has at most one slot, whose number is below the slot count.
@@ -258,13 +308,13 @@ and those about a follower assume that it has its station's key and slot count.
 - Whatever is asked of a station, no wait spans more than one change, or is longer than
   [the table](#how-long-a-node-waits) says.
 - A station's waiting times count the frames that each node has really missed, across changes too.
-  A count starts again from 0 at a restart, or if the node is removed and registered again, even
-  for the same frame.
+  A count starts again from 0 at a new station, or if the node is removed and registered again, even
+  for the same frame. The frames that a resumed station skips count as run.
 - Turns and contests go by step 3's wait. By that measure, no node that's left out of a frame has
   waited longer than one that's admitted. A tie for a turn goes to the lower id, except in the first
   nodes ÷ slots frames from frame 0.
-- Step 3's wait is a node's real wait once it has had a slot since the last change or restart, or if
-  there has been neither since frame 0. **For up to a bound's frames after a change, a node can lose
+- Step 3's wait is a node's real wait once it has had a slot since the last change or new station, or
+  if there has been neither since frame 0. **For up to a bound's frames after a change, a node can lose
   a contest, or a turn, to one that has really waited less.**
 
 **Changes**
@@ -296,6 +346,13 @@ and those about a follower assume that it has its station's key and slot count.
 - A follower that starts from a full notice, and then hears notices in order that leave no frame
   uncovered, refuses none of them.
 
+**Restarts**
+- Any station's save resumes, with its key and slot count, at its next frame or any later one. At an
+  earlier one it fails as `TooEarly`.
+- The resumed station has the same set, waits, frame of the last change, waiting changes, cover and
+  longest cover as the saved one would have, had it run to that frame. Its notices start from the same
+  set, and its assignment is idle.
+
 **Memory and panics**
 - `assign`, `has_turn`, `slot_of` and `advance` never allocate or free memory, at a follower too, and
   even at a change. The compiler checks that in this package's native build, but not again in your
@@ -322,13 +379,17 @@ to get right. A wrong one panics.
 - That bookings of one id each take at most three times as long as direct changes, over runs of
   thousands (test/single_bookings.stet).
 - Which error a refused direct change gives, which id a refused booking names, and the number in a
-  `TooSoon`.
+  `TooSoon` or a `TooEarly`.
 - That a cancelled change leaves no trace when frames or notices came between its booking and its
   cancellation, and that cancelling stays fast at a million nodes.
 - A notice's exact bytes and its size, what goes into its tag and its fingerprint, and that one which
   is damaged or from another network is invalid.
 - That a follower which has missed no change accepts a short notice after a gap or a restart.
+- That a save which is damaged, impossible or from another network is invalid, that a save and a notice
+  can't pass for each other, and that nothing in a save but its tag depends on the key.
+- That resuming stays fast at a million nodes, and at frame 2^62 (test/large_restart.stet).
 
 In case a claim misstates a rule, frames are also compared with a plain model (model.tests), at up
 to 257 slots and up to the last frame that a station can run. Bookings, cancellations, notices and
-followers are compared with another (plan_model.tests), with notices lost, late and repeated.
+followers are compared with another (plan_model.tests), with notices lost, late and repeated, and the
+station resumed at any step.
