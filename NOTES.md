@@ -1,11 +1,5 @@
 # Notes
 
-## Open questions about the spec
-- **Must even a few bookings be within three times the direct changes' time?** The first booking for a
-  later frame copies the set, as rule 7 keeps that work out of the frame. That's about one direct
-  change in the middle of the set, but thousands at its very end, where they move nothing. So 2,000
-  ids above all of a million nodes take 8 ms to book, and can take 0.4 ms directly.
-
 ## Rules that must always hold
 1. No two nodes are given the same slot in a frame, and no node is given two.
 2. Nobody is given a slot that the frame doesn't have.
@@ -54,7 +48,8 @@
 - Changes that cancel out between two frames still count as a change, booked or not, so the set has
   to stand for its bound again. A notice leaves them out.
 - Bookings of one id each, for the same frame, together take at most three times as long as making
-  those changes directly, apart from that one copy of the set.
+  those changes directly. The first booking for a later frame may copy the set, and that limit leaves
+  the copy out.
 - A booking with no ids isn't a change. It only answers with the frame that a booking would get.
 - Cancelling a change that has been brought in fails as "nothing booked", even if it's covered.
 - A direct change is checked against the present set, and not the booked one. "Already registered"
