@@ -1,21 +1,6 @@
+import ./helpers { crowded_station, follower_of, key, run, small_station, with_bit_flipped }
 import ./plan_model { Plan }
 import ./station { AlreadyCovered, Cancelled, NothingBooked, Station, TooLong, TooSoon }
-
-const key = [u8(42); 16]
-
-fn small_station(first_frame: Frame = 0) -> Station {
-  Station(Schedule(key, 2, [1, 2, 3, 4, 5]), first_frame)
-}
-
-fn run_through(edit station: Station, frame: Frame) {
-  while station.next_frame <= frame { _ = station.advance() }
-}
-
-fn follower_of(full_notice: [u8]) -> Follower {
-  var follower = Follower(key, 2)
-  expect follower.hear(full_notice) == :accepted
-  follower
-}
 
 // Node 6 is booked for frame 10, and node 7 for frame 13. The full notice covers frames 0 to 9, and
 // the short one 5 to 10.
@@ -25,7 +10,7 @@ fn after_frame_4() -> Scene {
   var station = small_station()
   full = station.full_notice(10)
   expect station.book(register: [6]) == 10
-  run_through(edit station, 4)
+  run(edit station, 5)
   short = station.short_notice(6)
   expect station.book(register: [7]) == 13
   Scene { station, full, short }
@@ -71,10 +56,10 @@ test "a follower that missed a change is out of step until it hears a full notic
   var a = follower_of(scene.full), b = follower_of(scene.full), c = follower_of(scene.full)
   expect a.hear(scene.short) == :accepted
 
-  run_through(edit station, 9)
+  run(edit station, 5)
   expect c.hear(station.short_notice(2)) == :accepted and c.owners_of(11) == [3, 6]
 
-  run_through(edit station, 10)
+  expect station.advance() == 10
   short = station.short_notice(5)
   expect a.hear(short) == :accepted and c.hear(short) == :accepted
   expect a.owners_of(15) == [7, 1] and a.owners_of(13) == [2, 5]
@@ -95,13 +80,9 @@ test "a notice that's damaged, or from another network, is invalid" {
   scene = after_frame_4()
   good = each(scene.full, scene.short)
   var follower = follower_of(scene.full)
-  for at in 0..good.size {
-    expect follower.hear(good[..at]) fails Invalid {}
-    for bit in 0..8 {
-      var damaged = copy good
-      damaged[at] ^= u8(1) << bit
-      expect follower.hear(damaged) fails Invalid {}
-    }
+  for size in 0..good.size { expect follower.hear(good[..size]) fails Invalid {} }
+  for bit in 0..8 * good.size {
+    expect follower.hear(with_bit_flipped(good, bit)) fails Invalid {}
   }
 
   for byte in 0..256 { expect follower.hear(good + [u8(byte)]) fails Invalid {} }
@@ -138,7 +119,7 @@ test "a follower works out the last frame that can run" {
 }
 
 test "a follower that hears one notice in 200 agrees on every frame, and no wait is over 124" {
-  var station = Station(Schedule(key, 16, List.filled_by(1000, n => u64(n + 1))))
+  var station = crowded_station()
   var follower = Follower(key, 16), booked = List<Frame>()
   expect follower.hear(station.full_notice(200)) == :accepted
   expect station.register(0) fails TooSoon { frames_left: 200 }
@@ -174,9 +155,9 @@ test "a cancellation leaves an earlier change, and no trace in a notice" {
   short = station.short_notice(20)
   expect short == booked_once.short_notice(20)
   expect follower.hear(short) == :accepted
-  run_through(edit station, 10)
+  run(edit station, 11)
   expect follower.owners_of(10) == [5, 2] and station.assignment.owners == [5, 2]
-  run_through(edit station, 14)
+  run(edit station, 4)
   expect follower.owners_of(14) == [6, 3] and station.assignment.owners == [6, 3]
 }
 
@@ -185,12 +166,12 @@ test "a follower that has heard of a change still agrees after an attempt to can
   var station = copy scene.station, follower = follower_of(scene.full)
   expect follower.hear(scene.short) == :accepted
   expect station.cancel(10) fails AlreadyCovered { frame: 10, registered: [6], removed: [] }
-  run_through(edit station, 10)
+  run(edit station, 6)
   expect follower.owners_of(10) == station.assignment.owners
 }
 
 test "a follower that misses the change booked in place of a cancelled one is out of step" {
-  var station = Station(Schedule(key, 16, List.filled_by(1000, n => u64(n + 1))))
+  var station = crowded_station()
   var a = Follower(key, 16), b = Follower(key, 16)
   full = station.full_notice(100)
   expect a.hear(full) == :accepted and b.hear(full) == :accepted
@@ -198,9 +179,7 @@ test "a follower that misses the change booked in place of a cancelled one is ou
   // The last id is the word before the tag.
   expect full.le64(full.size - 16) == 1000
   for bit in 0..64 {
-    var damaged = copy full
-    damaged[full.size - 16 + bit / 8] ^= u8(1) << (bit % 8)
-    expect a.hear(damaged) fails Invalid {}
+    expect a.hear(with_bit_flipped(full, 8 * (full.size - 16) + bit)) fails Invalid {}
   }
 
   expect station.book(remove: [1000]) == 100

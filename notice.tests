@@ -1,3 +1,5 @@
+import ./helpers { ascending }
+
 fn small_network() -> Schedule { Schedule([42; 16], 2, [1, 2, 3, 4, 5]) }
 
 fn bytes_of(words: [u64]) -> List<u8> { words.flat_map(word => copy word.le_bytes()[..]) }
@@ -13,8 +15,6 @@ test "a notice's bytes are the ones that README.md gives" {
   expect short.encode(network)
     == bytes_of([5, 10, 0, 0xded457d0127213b6, 10, 1, 6, 0x2efb23ca5a849ae2])
 }
-
-fn ascending(ids: [NodeId]) -> List<NodeId> { Set.of(ids).keys().sorted() }
 
 test "a notice reads back" (
   first: u32,

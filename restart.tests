@@ -1,11 +1,8 @@
 import codec
+import ./helpers { crowded_station, key, run, small_station, toggle, waits_of, with_bit_flipped }
 import ./uplink {
   Cancelled, Follower, Frame, Invalid, InvalidSave, Schedule, Station, TooEarly, TooLong, TooSoon,
 }
-
-const key = [u8(42); 16]
-
-fn small_station() -> Station { Station(Schedule(key, 2, [1, 2, 3, 4, 5])) }
 
 fn restarted(station: Station, frame: Frame) -> Station {
   Station.resume(station.save(), key, station.schedule.slot_count, frame)
@@ -20,10 +17,6 @@ test "a removal that was promised still happens after a restart" {
   station = restarted(station, 11)
   expect station.schedule.nodes == [1, 2, 3, 4]
   expect follower.hear(station.short_notice(5)) == :accepted
-}
-
-fn waits_of(station: Station) -> List<(u64, Int)> {
-  station.waiting_times().map(wait => (wait.node, wait.frames))
 }
 
 // After frame 0, node 5 is booked out for frame 3, a full notice covers frames 1 to 10, and node 6
@@ -42,7 +35,7 @@ fn scene() -> Scene {
 test "a station that resumes past its cover has made its changes, and its follower is in step" {
   var follower = Follower(key, 2), ran_on = scene().station
   expect follower.hear(scene().full) == :accepted
-  while ran_on.next_frame < 11 { _ = ran_on.advance() }
+  run(edit ran_on, 10)
 
   var station = Station.resume(scene().saved, key, 2, frame: 11)
   expect waits_of(station) == [(1, 0), (2, 1), (3, 0), (4, 1), (6, 0)]
@@ -88,11 +81,6 @@ test "a station can't resume at a frame that it had already run" {
   expect Station.resume(scene().saved, key, 2, frame: 0) fails TooEarly { next_frame: 1 }
 }
 
-fn with_bit_flipped(take bytes: List<u8>, bit: Int) -> List<u8> {
-  bytes[bit / 8] ^= u8(1) << (bit % 8)
-  bytes
-}
-
 test "a save that's damaged, or from another network, is invalid, even if it's too early" {
   saved = scene().saved
   frame = each(0, 1)
@@ -127,28 +115,25 @@ test "a save shows nothing of the key or the slots, but for its tag" {
 }
 
 test "a resumed station keeps its longest cover" {
-  var station = restarted(Station(Schedule(key, 2, [1, 2, 3, 4, 5]), longest_cover: 20), 7)
+  var station = restarted(small_station(longest_cover: 20), 7)
   expect station.short_notice(21) fails TooLong { limit: 20 }
   short = station.short_notice(20)
   expect short.le64(0) == 7 and short.le64(8) == 26 and station.last_covered == 26
 }
 
-// Returns whether the station let node 0 join or leave.
-fn try_to_toggle(edit station: Station) -> Bool {
-  is_in = station.waiting_time(0) is not none
-  (if is_in { station.remove(0) } else { station.register(0) }) catch TooSoon(_) { return false }
-  true
-}
-
 test "restarting before every frame lets in no more changes, and stretches no wait" {
   set_time_limit(120s)
-  var station = Station(Schedule(key, 16, List.filled_by(1000, n => u64(n + 1))))
+  var station = crowded_station()
   var steady = copy station, accepted = List<Frame>(), longest = 0, saved = List<u8>()
   for frame in 0..5000 {
     saved = station.save()
     station = Station.resume(saved, key, 16, frame)
-    if try_to_toggle(edit station) { accepted.push(frame) }
-    _ = try_to_toggle(edit steady)
+    {
+      toggle(edit station, 0)
+      accepted.push(frame)
+    } catch TooSoon(_) {}
+
+    toggle(edit steady, 0) catch TooSoon(_) {}
 
     expect station.advance() == steady.advance()
     expect station.assignment.owners == steady.assignment.owners

@@ -1,10 +1,5 @@
+import ./helpers { crowded_station, key, run, small_station, toggle, waits_of }
 import ./model { Model }
-
-const key = [u8(42); 16]
-
-fn run(edit station: Station, frames: Size) {
-  for _ in 0..frames { _ = station.advance() }
-}
 
 test "a station runs the model's frames, and counts the same waits" {
   slot_count = each(1..6)
@@ -28,7 +23,7 @@ test "nobody has a slot before a station's first frame" {
 test "a restarted station carries on with the same assignments" {
   schedule = Schedule(key, 3, [1, 2, 3, 4, 5, 6, 7])
   var original = Station(schedule), restarted = Station(schedule, first_frame: 11)
-  for _ in 0..11 { _ = original.advance() }
+  run(edit original, 11)
   for _ in 0..10 {
     expect restarted.advance() == original.advance()
     expect restarted.assignment.owners == original.assignment.owners
@@ -40,7 +35,7 @@ test "a restarted station carries on with the same assignments" {
 test "a restarted station counts waits from the restart, even if the set has stood since frame 0" {
   schedule = Schedule(key, 1, [1, 2, 3])
   var original = Station(schedule), restarted = Station(schedule, first_frame: 4)
-  for _ in 0..5 { _ = original.advance() }
+  run(edit original, 5)
   _ = restarted.advance()
   expect original.waiting_time(3) == 2 and restarted.waiting_time(3) == 1
 }
@@ -58,8 +53,7 @@ test "a change takes effect in the next frame, and keeps the other nodes' waits"
   station.register(15)
   station.remove(10)
   expect station.assignment.owners == [10]
-  expect station.waiting_times().map(wait => (wait.node, wait.frames))
-    == [(15, 0), (20, 2), (30, 1)]
+  expect waits_of(station) == [(15, 0), (20, 2), (30, 1)]
 
   _ = station.advance()
   expect station.assignment.owners == [20]
@@ -74,7 +68,7 @@ test "a refused change doesn't count as one" {
 }
 
 test "a set that has run a frame can't change until it has stood for its bound" {
-  var station = Station(Schedule(key, 2, [1, 2, 3, 4, 5]))
+  var station = small_station()
   run(edit station, 1)
   waits = station.waiting_times()
   expect station.register(6) fails TooSoon { frames_left: 2 }
@@ -108,7 +102,7 @@ test "a set that fits in one frame can change after every frame" {
 }
 
 test "a restarted station accepts changes before its first frame" {
-  var station = Station(Schedule(key, 2, [1, 2, 3, 4, 5]), first_frame: 1000)
+  var station = small_station(first_frame: 1000)
   station.register(6)
   run(edit station, 1)
   expect station.register(7) fails TooSoon { frames_left: 2 }
@@ -151,7 +145,7 @@ test "just after a change, a newcomer can beat a node that has really waited lon
   // Nodes 5 and 30 will have the even frames, so run up to one in which they want the same slot.
   var station = Station(Schedule(key, 2, [10, 20, 30, 40]))
   loop {
-    for _ in 0..2 { _ = station.advance() }
+    run(edit station, 2)
     slot = station.schedule.preferred_slot(5, station.next_frame)
     if station.schedule.preferred_slot(30, station.next_frame) == slot { break }
   }
@@ -197,12 +191,8 @@ test "a change that comes just inside the bound is refused, so it can't add anot
   }
 }
 
-fn toggle(edit station: Station, node: NodeId) {
-  if station.schedule.nodes.has(node) { station.remove(node) } else { station.register(node) }
-}
-
 test "a node that tries to join or leave before every frame keeps nobody waiting over 124 frames" {
-  var station = Station(Schedule(key, 16, List.filled_by(1000, n => u64(n + 1))))
+  var station = crowded_station()
   var accepted = List<Frame>()
   for frame in 0..5000 {
     was_in = station.schedule.nodes.has(0)
@@ -271,18 +261,6 @@ test "a large network is served in time" {
     expect Set.of(station.assignment.owners.filter_map(owner => owner)).size == 4096
     expect station.waiting_times().all(wait => wait.frames < 5)
   }
-}
-
-fn small_station(first_frame: Frame = 0) -> Station {
-  Station(Schedule(key, 2, [1, 2, 3, 4, 5]), first_frame)
-}
-
-fn small_station_with(longest_cover: FrameCount) -> Station {
-  Station(Schedule(key, 2, [1, 2, 3, 4, 5]), longest_cover: longest_cover)
-}
-
-fn waits_of(station: Station) -> List<(NodeId, Int)> {
-  station.waiting_times().map(wait => (wait.node, wait.frames))
 }
 
 test "bookings take effect by themselves, once the set has stood for its bound" {
@@ -415,7 +393,7 @@ test "a notice for more than 10,000 frames is refused, and changes nothing" {
 
 test "an operator can choose the longest cover" {
   limit = each(1, 20, 20_000)
-  var station = small_station_with(longest_cover: limit)
+  var station = small_station(longest_cover: limit)
   run(edit station, 7)
   expect station.full_notice(limit + 1) fails TooLong { limit }
   expect cover_of(station.full_notice(limit)) == (7, 6 + limit)
@@ -442,7 +420,7 @@ test "cover stops at the last frame that can run" {
 
 test "the frames left don't overflow after a booking for the very last frame" {
   end = Int.max_value()
-  var station = small_station_with(longest_cover: end)
+  var station = small_station(longest_cover: end)
   _ = station.short_notice(end - 1)
   expect station.book(register: [6]) == end - 1
   expect cover_of(station.full_notice(end)) == (0, end - 1)
@@ -517,7 +495,7 @@ test "a booking with no ids leaves nothing to cancel" {
 }
 
 test "a change can be cancelled until a notice covers its frame" {
-  var station = small_station_with(longest_cover: Int.max_value())
+  var station = small_station(longest_cover: Int.max_value())
   run(edit station, 1)
   expect station.book(register: [6]) == 3
   _ = station.short_notice(2)
