@@ -92,7 +92,7 @@ test "a notice that's damaged, or from another network, is invalid" {
   expect stranger.hear(good) fails Invalid {}
 }
 
-test "a follower stays in step with a station that restarts with the same nodes" {
+test "a follower stays in step with a new station that has the same nodes" {
   var original = small_station(), same = small_station(1000)
   var other = Station(Schedule(key, 2, [1, 2, 3, 4, 6]), first_frame: 1000)
   full = original.full_notice(10)
@@ -102,12 +102,12 @@ test "a follower stays in step with a station that restarts with the same nodes"
   expect second.hear(other.short_notice(10)) fails OutOfStep {}
 }
 
-test "a follower goes by its latest notice, even if a station restarts too early" {
+test "a follower goes by its latest notice, even if a new station starts inside the cover" {
   scene = after_frame_4()
-  var follower = follower_of(scene.full), restarted = small_station(each(2, 5, 7))
+  var follower = follower_of(scene.full), newer = small_station(each(2, 5, 7))
   expect follower.hear(scene.short) == :accepted
-  expect follower.hear(restarted.short_notice(20)) == :accepted
-  expect follower.owners_of(10) == restarted.schedule.owners_of(10)
+  expect follower.hear(newer.short_notice(20)) == :accepted
+  expect follower.owners_of(10) == newer.schedule.owners_of(10)
 }
 
 test "a follower works out the last frame that can run" {
@@ -203,7 +203,7 @@ type ChangesBack = Int where 0 <= it <= 2
 type SmallId = u8 where it < 8  // With few ids, steps often name the same node.
 
 // A direct change or a booking flips its nodes. `cancel` counts back from the latest change, and
-// `hear` from the latest notice. `restart` has the frames that the station is down for.
+// `hear` from the latest notice. `resume` has the frames that the station is down for.
 type Step =
   | direct(SmallId)
   | book(SmallId, SmallId)
@@ -212,7 +212,7 @@ type Step =
   | short(FewFrames)
   | full(FewFrames)
   | hear(SmallId)
-  | restart(SmallId)
+  | resume(SmallId)
 
 data Sent { bytes: List<u8>, first: Frame, last: Frame, is_full: Bool }
 
@@ -312,8 +312,8 @@ fn World.run_frame(edit self) {
   expect @run_model_frame() == @station.assignment.owners
 }
 
-// The model doesn't restart, but runs on.
-fn World.restart(edit self, frames_down: Int) {
+// The model is never down, but runs on.
+fn World.resume(edit self, frames_down: Int) {
   for _ in 0..frames_down { _ = @run_model_frame() }
   @station = Station.resume(@station.save(), key, @plan.slots, @plan.next_frame)
   expect @station.assignment.owners.all(owner => owner is none)
@@ -389,7 +389,7 @@ test "whatever is asked, and whatever is lost, late or repeated, all ends follow
       :run(frames) => for _ in 0..frames { world.run_frame() }
       :short(frames) => world.give_notice(frames, is_full: false)
       :full(frames) => world.give_notice(frames, is_full: true)
-      :restart(frames_down) => world.restart(frames_down)
+      :resume(frames_down) => world.resume(frames_down)
       :hear(back) => if world.sent.get(world.sent.size - 1 - back) is some(sent) {
         world.lossy.hear(sent, world.plan)
       }

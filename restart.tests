@@ -4,17 +4,17 @@ import ./uplink {
   Cancelled, Follower, Frame, Invalid, InvalidSave, Schedule, Station, TooEarly, TooLong, TooSoon,
 }
 
-fn restarted(station: Station, frame: Frame) -> Station {
+fn resumed(station: Station, frame: Frame) -> Station {
   Station.resume(station.save(), key, station.schedule.slot_count, frame)
 }
 
-test "a removal that was promised still happens after a restart" {
+test "a removal that was promised still happens at a resumed station" {
   var station = small_station(), follower = Follower(key, 2)
   _ = station.advance()
   expect station.book(remove: [5]) == 3
   expect follower.hear(station.full_notice(10)) == :accepted
 
-  station = restarted(station, 11)
+  station = resumed(station, 11)
   expect station.schedule.nodes == [1, 2, 3, 4]
   expect follower.hear(station.short_notice(5)) == :accepted
 }
@@ -61,10 +61,10 @@ test "a station resumes at any frame, however far ahead" {
   expect waits_of(station) == [(1, 1), (2, 0), (3, 0), (4, 2), (6, 1)]
   expect station.advance() == 1 << 62 and station.assignment.owners == [4, 1]
 
-  var at_the_end = restarted(station, Int.max_value() - 1)
+  var at_the_end = resumed(station, Int.max_value() - 1)
   _ = at_the_end.advance()
-  expect restarted(station, Int.max_value()).save() == at_the_end.save()
-  expect restarted(at_the_end, Int.max_value()).save() == at_the_end.save()
+  expect resumed(station, Int.max_value()).save() == at_the_end.save()
+  expect resumed(at_the_end, Int.max_value()).save() == at_the_end.save()
 }
 
 // Operators keep their saves across an upgrade, so don't renew these bytes.
@@ -73,7 +73,7 @@ test "a save from the first release still resumes" {
     "88ae00fd0a0a15c8312c37f43914c1d9f04019102745010001000000a203ae00497faca341054003410641060b0a"
       + "450102030405018617561c1aeb1c41"
   ) else panic("that isn't hex")
-  expect Station.resume(saved, key, 2, frame: 2) == restarted(scene().station, 2)
+  expect Station.resume(saved, key, 2, frame: 2) == resumed(scene().station, 2)
 }
 
 test "a station can't resume at a frame that it had already run" {
@@ -115,13 +115,13 @@ test "a save shows nothing of the key or the slots, but for its tag" {
 }
 
 test "a resumed station keeps its longest cover" {
-  var station = restarted(small_station(longest_cover: 20), 7)
+  var station = resumed(small_station(longest_cover: 20), 7)
   expect station.short_notice(21) fails TooLong { limit: 20 }
   short = station.short_notice(20)
   expect short.le64(0) == 7 and short.le64(8) == 26 and station.last_covered == 26
 }
 
-test "restarting before every frame lets in no more changes, and stretches no wait" {
+test "resuming before every frame lets in no more changes, and stretches no wait" {
   set_time_limit(120s)
   var station = crowded_station()
   var steady = copy station, accepted = List<Frame>(), longest = 0, saved = List<u8>()

@@ -20,24 +20,24 @@ test "nobody has a slot before a station's first frame" {
   expect station.assignment.owners == [none, none]
 }
 
-test "a restarted station carries on with the same assignments" {
+test "a new station that starts at a later frame has the same assignments" {
   schedule = Schedule(key, 3, [1, 2, 3, 4, 5, 6, 7])
-  var original = Station(schedule), restarted = Station(schedule, first_frame: 11)
+  var original = Station(schedule), newer = Station(schedule, first_frame: 11)
   run(edit original, 11)
   for _ in 0..10 {
-    expect restarted.advance() == original.advance()
-    expect restarted.assignment.owners == original.assignment.owners
+    expect newer.advance() == original.advance()
+    expect newer.assignment.owners == original.assignment.owners
   }
 
-  expect restarted.waiting_times() == original.waiting_times()
+  expect newer.waiting_times() == original.waiting_times()
 }
 
-test "a restarted station counts waits from the restart, even if the set has stood since frame 0" {
+test "a new station counts waits from its first frame, even if the set has stood since frame 0" {
   schedule = Schedule(key, 1, [1, 2, 3])
-  var original = Station(schedule), restarted = Station(schedule, first_frame: 4)
+  var original = Station(schedule), newer = Station(schedule, first_frame: 4)
   run(edit original, 5)
-  _ = restarted.advance()
-  expect original.waiting_time(3) == 2 and restarted.waiting_time(3) == 1
+  _ = newer.advance()
+  expect original.waiting_time(3) == 2 and newer.waiting_time(3) == 1
 }
 
 test "frame numbers don't wrap around" {
@@ -101,7 +101,7 @@ test "a set that fits in one frame can change after every frame" {
   expect station.register(6) fails TooSoon { frames_left: 1 }
 }
 
-test "a restarted station accepts changes before its first frame" {
+test "a new station accepts changes before its first frame" {
   var station = small_station(first_frame: 1000)
   station.register(6)
   run(edit station, 1)
