@@ -41,3 +41,5 @@ pub fn with_bit_flipped(take bytes: List<u8>, bit: Int) -> List<u8> {
   bytes[bit / 8] ^= u8(1) << (bit % 8)
   bytes
 }
+
+pub fn bytes_of(words: [u64]) -> List<u8> { words.flat_map(word => copy word.le_bytes()[..]) }

@@ -1,8 +1,6 @@
-import ./helpers { ascending }
+import ./helpers { ascending, bytes_of }
 
 fn small_network() -> Schedule { Schedule([42; 16], 2, [1, 2, 3, 4, 5]) }
-
-fn bytes_of(words: [u64]) -> List<u8> { words.flat_map(word => copy word.le_bytes()[..]) }
 
 // These are README.md's examples, which were worked out by a separate program.
 test "a notice's bytes are the ones that README.md gives" {

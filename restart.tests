@@ -1,5 +1,8 @@
 import codec
-import ./helpers { crowded_station, key, run, small_station, toggle, waits_of, with_bit_flipped }
+import ./helpers {
+  bytes_of, crowded_station, follower_of, key, run, small_station, toggle, waits_of,
+  with_bit_flipped,
+}
 import ./uplink {
   Cancelled, Follower, Frame, Invalid, InvalidSave, Schedule, Station, TooEarly, TooLong, TooSoon,
 }
@@ -67,7 +70,70 @@ test "a station resumes at any frame, however far ahead" {
   expect resumed(at_the_end, Int.max_value()).save() == at_the_end.save()
 }
 
-// Operators keep their saves across an upgrade, so don't renew these bytes.
+test "a station that resumes just after a direct change can add to it, and tell of both" {
+  var station = small_station()
+  var follower = follower_of(station.full_notice(3))
+  run(edit station, 3)
+  station.register(7)
+
+  station = resumed(station, 3)
+  station.remove(2)
+  expect waits_of(station) == [(1, 0), (3, 2), (4, 1), (5, 0), (7, 0)]
+  short = station.short_notice(4)
+  expect short == bytes_of([3, 6, 0, 0xded457d0127213b6, 3, 2, 2, 7, 0xa57bc30ab5c67432])
+  expect follower.hear(short) == :accepted and follower.owners_of(3) == [3, 4]
+  expect station.advance() == 3 and station.assignment.owners == [3, 4]
+}
+
+test "a station with no nodes resumes, and can then take the lowest id and the highest" {
+  top = u64.max_value()
+  var station = resumed(Station(Schedule(key, 2)), 1000)
+  expect station.advance() == 1000 and station.assignment.owners == [none, none]
+  expect station.book(register: [top, 0]) == 1001
+
+  station = resumed(station, 1002)
+  expect waits_of(station) == [(0, 0), (top, 0)]
+  expect station.advance() == 1002 and station.assignment.owners == [0, top]
+}
+
+// README.md warns of this.
+test "a stale save brings back a cancelled change, and forgets the cover" {
+  var station = small_station()
+  run(edit station, 1)
+  expect station.book(register: [6]) == 3
+  stale = station.save()
+  _ = station.cancel(3)
+  follower = follower_of(station.full_notice(10))
+
+  station = Station.resume(stale, key, 2, frame: 5)
+  expect station.schedule.nodes == [1, 2, 3, 4, 5, 6] and station.last_covered is none
+  expect station.advance() == 5 and station.assignment.owners == [6, 3]
+  expect follower.owners_of(5) == [5, 2]
+}
+
+// Operators keep their saves across an upgrade, so don't renew the bytes in this test or the next.
+test "a save with a direct change and two waiting ones has these bytes" {
+  top = u64.max_value()
+  var station = small_station(longest_cover: 20)
+  station.register(7)
+  _ = station.short_notice(2)
+  expect station.book(remove: [3]) == 3 and station.book(register: [3]) == 3
+  _ = station.short_notice(4)
+  expect station.book(register: [top], remove: [1]) == 6
+  saved = station.save()
+  expect codec.hex(saved)
+    == "88ae00fd0a0a15c8312c37f43914c1d9f04107144600000000000000a203ae00497faca340410303eb0201"
+      + "00000000000000ffffffffffffffffeb01ffffffffffffffff0603460102030405070099c673c44637a818"
+
+  station = Station.resume(saved, key, 2, frame: 3)
+  expect waits_of(station) == [(1, 2), (2, 1), (3, 0), (4, 2), (5, 1), (7, 0)]
+  expect station.advance() == 3 and station.assignment.owners == [4, 1]
+
+  station = Station.resume(saved, key, 2, frame: 6)
+  expect waits_of(station) == [(2, 1), (3, 0), (4, 2), (5, 1), (7, 0), (top, 0)]
+  expect station.advance() == 6 and station.assignment.owners == [2, 5]
+}
+
 test "a save from the first release still resumes" {
   saved = codec.from_hex(
     "88ae00fd0a0a15c8312c37f43914c1d9f04019102745010001000000a203ae00497faca341054003410641060b0a"
@@ -79,6 +145,18 @@ test "a save from the first release still resumes" {
 test "a station can't resume at a frame that it had already run" {
   expect Station.resume(scene().saved, key, 2, frame: 1) succeeds
   expect Station.resume(scene().saved, key, 2, frame: 0) fails TooEarly { next_frame: 1 }
+}
+
+test "a station that began at a late frame resumes no earlier than its next, with its own waits" {
+  var station = small_station(first_frame: 5000)
+  run(edit station, 1)
+  for frame in [0, 4000, 5000] {
+    expect resumed(station, frame) fails TooEarly { next_frame: 5001 }
+  }
+
+  station = resumed(station, 5001)
+  expect waits_of(station) == [(1, 0), (2, 1), (3, 1), (4, 1), (5, 0)]
+  expect station.frames_until_change() == 2
 }
 
 test "a save that's damaged, or from another network, is invalid, even if it's too early" {
@@ -93,6 +171,17 @@ test "a save that's damaged, or from another network, is invalid, even if it's t
 
   expect Station.resume(saved, key, each(3, 1 << 40), frame) fails InvalidSave {}
   expect Station.resume(saved, [43; 16], 2, frame) fails InvalidSave {}
+}
+
+test "a large save is invalid with a bit flipped anywhere along it" {
+  set_time_limit(120s)
+  nodes = List.filled_by(100_000, n => u64(n) * 2_654_435_761 % (1 << 32))
+  saved = Station(Schedule(key, 256, nodes)).save()
+  expect saved.size == 500_042
+  expect Station.resume(saved, key, 256, frame: 0) succeeds
+  for at in 0..=499_499 by 1001 {
+    expect Station.resume(with_bit_flipped(saved, 8 * at), key, 256, frame: 0) fails InvalidSave {}
+  }
 }
 
 test "a notice isn't a save, and a save isn't a notice" {

@@ -299,6 +299,25 @@ test "a node that's booked out and in again for one frame starts waiting from 0"
   expect station.frames_until_change() == 2
 }
 
+test "ids that are booked one at a time make the same change as one booking of them all" {
+  var singly = small_station(), together = small_station()
+  run(edit singly, 1)
+  run(edit together, 1)
+  expect singly.book(register: [9]) == 3 and singly.book(register: [7]) == 3
+  expect singly.book(remove: [2]) == 3
+  expect singly.book(register: [8]) == 3 and singly.book(remove: [7]) == 3
+  expect together.book(register: [9, 7, 8], remove: [2, 7]) == 3
+
+  short = singly.short_notice(5)
+  expect short == together.short_notice(5) and short.size == 80
+  expect singly.save() == together.save() and singly.save().size == 60
+
+  var station = each(singly, together)
+  run(edit station, 2)
+  expect waits_of(station) == [(1, 0), (3, 2), (4, 1), (5, 0), (8, 0), (9, 0)]
+  expect station.advance() == 3 and station.assignment.owners == [5, 1]
+}
+
 test "a booking with no ids isn't a change" {
   var station = small_station()
   run(edit station, 1)
