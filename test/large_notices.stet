@@ -2,32 +2,12 @@
 // limits their time, so this is what notices if a frame or a short notice starts to take time in
 // proportion to the nodes.
 
-import uplink { Assignment, Cancelled, Follower, Key, NodeId, Schedule, Station }
+import uplink { Assignment, Cancelled, Follower, Schedule, Station }
+import ./support { in_time, insist, key, scattered_id }
 
-const key: Key = [42; 16]
 const slot_count = 256
 const node_count = 1_000_000
 const time_limit = 5s
-
-type Broken { rule: Text }
-
-Broken is Shown {
-  fn text(self) -> Text { @rule }
-}
-
-fn insist(holds: Bool, rule: Str) {
-  if not holds { fail Broken { rule } }
-}
-
-fn in_time<E>(name: Str, work: fn() fails E) fails E | Broken {
-  start = Clock.monotonic()
-  work()
-  elapsed = Clock.monotonic() - start
-  Console.print("{name} took {elapsed}")
-  insist(elapsed < time_limit, "{name} took over {time_limit}")
-}
-
-fn scattered_id(n: Int) -> NodeId { u64(n) *% 0x9e37_79b9_7f4a_7c15 }
 
 // Runs 10,000 frames at both ends, with a short notice before each.
 fn run(edit station: Station, edit follower: Follower, cover: Int, most_bytes: Int) {
@@ -44,20 +24,22 @@ fn run(edit station: Station, edit follower: Follower, cover: Int, most_bytes: I
 fn main() {
   nodes = List.filled_by(node_count, scattered_id)
   var station = Station(Schedule(key, slot_count)), follower = Follower(key, slot_count)
-  in_time("booking a million nodes", () => {
+  in_time("booking a million nodes", time_limit, () => {
     insist(station.book(register: nodes) == 0, "the booking wasn't for frame 0")
   })
 
   insist(follower.hear(station.full_notice(1)) == :accepted, "the full notice was ignored")
   _ = station.advance()
-  in_time("a quiet run", () => run(edit station, edit follower, cover: 1, most_bytes: 48))
+  in_time("a quiet run", time_limit, () => {
+    run(edit station, edit follower, cover: 1, most_bytes: 48)
+  })
 
   // A mistake that would replace every node. A notice first keeps it out of the next frame.
   _ = station.short_notice(1)
   strangers = List.filled_by(node_count, n => scattered_id(node_count + n))
   mistake = station.book(register: strangers, remove: nodes)
   expected = Cancelled { registered: strangers.sorted(), removed: nodes.sorted() }
-  in_time("cancelling two million ids", () => {
+  in_time("cancelling two million ids", time_limit, () => {
     insist(station.cancel(mistake) == expected, "the cancellation gave the wrong ids")
   })
 
@@ -67,7 +49,7 @@ fn main() {
     _ = station.short_notice(frame + 1 - station.next_frame)
   }
 
-  in_time("a run with changes", () => {
+  in_time("a run with changes", time_limit, () => {
     run(edit station, edit follower, cover: 10_000, most_bytes: 48 + 24 * 6)
   })
 

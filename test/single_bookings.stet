@@ -1,26 +1,14 @@
 // Books ids one at a time in a built program, and compares the time with that of making the same
 // changes directly. No claim limits a booking's time.
 
-import uplink { Key, NodeId, Schedule, Station }
+import uplink { NodeId, Schedule, Station }
+import ./support { Broken, insist, key, time_of }
 
-const key: Key = [42; 16]
 const slot_count = 256
 const most_times_slower = 3
 
 // Other scripts run at the same time, and can hold up either side.
 const tries = 3
-
-type Broken { rule: Text }
-
-Broken is Shown {
-  fn text(self) -> Text { @rule }
-}
-
-fn time_of<E>(work: fn() fails E) -> Duration fails E {
-  start = Clock.monotonic()
-  work()
-  Clock.monotonic() - start
-}
 
 // The bookings are made after running a frame, unless they're due at frame 0.
 fn compare(name: Str, nodes: [NodeId], ids: [NodeId], due: Int, joins: Bool = true) {
@@ -43,17 +31,14 @@ fn compare(name: Str, nodes: [NodeId], ids: [NodeId], due: Int, joins: Bool = tr
 
     Console.print("{name}: {booked_time} booked, {direct_time} direct")
     while booked.next_frame < due { _ = booked.advance() }
-    if booked.schedule.nodes != direct.schedule.nodes {
-      fail Broken { rule: "{name}: the sets differ" }
-    }
-
+    insist(booked.schedule.nodes == direct.schedule.nodes, "{name}: the sets differ")
     if booked_time <= direct_time * most_times_slower { return }
   }
 
   fail Broken { rule: "{name}: the bookings took over {most_times_slower} times as long" }
 }
 
-fn scattered_id(n: Int) -> NodeId { u64(n) * 2_654_435_761 % (1 << 32) }
+fn scattered_32_bit_id(n: Int) -> NodeId { u64(n) * 2_654_435_761 % (1 << 32) }
 
 // A direct change's time depends on where its id falls, and is least at the end of the set.
 fn compare_each_order(is_later: Bool, joins: Bool) {
@@ -61,7 +46,7 @@ fn compare_each_order(is_later: Bool, joins: Bool) {
   orders: List<(Str, List<NodeId>)> = [
     ("ascending", List.filled_by(if joins { 200_000 } else { 20_000 }, n => u64(1000 + n))),
     ("descending", List.filled_by(20_000, n => u64(100_000 - n))),
-    ("scattered", List.filled_by(20_000, n => 1000 + scattered_id(n))),
+    ("scattered", List.filled_by(20_000, n => 1000 + scattered_32_bit_id(n))),
   ]
 
   for (order, ids) in orders {
@@ -76,7 +61,7 @@ fn main() {
     for joins in [true, false] { compare_each_order(is_later, joins) }
   }
 
-  compare("an empty station", [], List.filled_by(100_000, scattered_id), due: 0)
+  compare("an empty station", [], List.filled_by(100_000, scattered_32_bit_id), due: 0)
 
   evens = List.filled_by(1_000_000, n => u64(2 * n))
   compare("a million nodes", evens, List.filled_by(2000, n => u64(1000 * n + 1)), due: 3907)
