@@ -1,7 +1,8 @@
 // The base station: a schedule, a frame counter, how long each node has really waited, and the
 // changes that it has booked and told its followers of.
 
-part restart, proofs/restart, proofs/station
+part station/frames, station/restart
+part proofs/restart, proofs/station
 
 import ./booking { Booking, flip_node, since_of }
 import ./id_lists { ascends, flip, flip_all, is_ascending }
@@ -106,12 +107,6 @@ TooLong is Shown {
   fn text(self) -> Text {
     "a notice can cover at most {@limit.with_noun("frame", "frames")}"
   }
-}
-
-pub data OutOfFrames {}
-
-OutOfFrames is Shown {
-  fn text(self) -> Text { "the frame numbers have run out" }
 }
 
 // The ids that a cancelled change would have registered and removed, each in ascending order.
@@ -632,104 +627,4 @@ fn Station.notice_from(self, take start: Start) -> List<u8> {
 fn Station.free_spent_bookings(edit self) {
   @bookings.remove_range(0, @spent)
   @spent = 0
-}
-
-// Runs the next frame, and returns its number. Then it brings in any change that's booked for the
-// frame after.
-pub fn Station.advance(edit self) -> Frame fails OutOfFrames {
-  claim never allocates
-  claim never frees
-  claim fails == (old @next_frame == Int.max_value())
-  claim if succeeds {
-    result == old @next_frame and @next_frame == result + 1
-  } else {
-    identical(self, old self)
-  }
-
-  // Each frame has the set that was booked for it, and only a booking changes the set.
-  claim @schedule.has_same_settings(old @schedule) and @last_covered == old @last_covered
-  claim every node: NodeId {
-    every frame: Frame {
-      if frame >= old @next_frame { @has_in(node, frame) == (old self).has_in(node, frame) }
-    }
-  }
-
-  claim every node: NodeId {
-    every frame: Frame {
-      frame == @next_frame or @is_booked_in(node, frame) == (old self).is_booked_in(node, frame)
-    }
-  }
-
-  claim if (old self).is_booked(@next_frame) {
-    @changed_at == @next_frame
-  } else {
-    identical(@schedule, old @schedule) and @changed_at == old @changed_at
-  }
-
-  claim if succeeds and 0 < (old self).frames_until_change() < Int.max_value() {
-    @frames_until_change() == (old self).frames_until_change() - 1
-  }
-
-  claim if succeeds { @is_step_from(old self) }
-  claim if succeeds { @assignment.owners == (old @schedule).owners_of(result) }
-  claim if succeeds {
-    every node in @schedule.nodes {
-      if (old self).is_booked_in(node, @next_frame) or @assignment.owners.has(node) {
-        @waiting_time(node) == 0
-      } else {
-        (old self).waiting_time(node) is some(before) and @waiting_time(node) == before + 1
-      }
-    }
-  }
-
-  frame = @next_frame
-  if frame == Int.max_value() { fail OutOfFrames {} }
-  @schedule.assign(frame, edit @assignment)
-  restart_waits(@schedule.rotation(), frame, edit @waiting_since)
-  @next_frame = frame + 1
-  if not @flips.is_empty() {
-    @flips.clear()
-    @fingerprint = none
-  }
-
-  if edit @bookings.get(@spent) is some(booking) and booking.frame == @next_frame {
-    prove every since in @waiting_since { since > @changed_at }
-    booking.bring_in(edit @schedule, edit @flips, edit @waiting_since)
-    prove every rank, since in @waiting_since {
-      @schedule.nodes.has(@schedule.nodes[rank]) and since > @changed_at
-    }
-
-    @changed_at = @next_frame
-    @spent += 1
-  }
-
-  frame
-}
-
-fn restart_waits(turns: rotation.Rotation, frame: Frame, edit waiting_since: [Frame]) {
-  require waiting_since.size == turns.nodes, frame < Int.max_value()
-
-  claim every rank, since in waiting_since {
-    since == if turns.admits(rank, frame) { frame + 1 } else { (old waiting_since)[rank] }
-  }
-
-  lineup = turns.lineup(frame)
-  for place in 0..lineup.size() {
-    invariant every done in 0..place {
-      0 <= lineup.rank_at(done) < turns.nodes and waiting_since[lineup.rank_at(done)] == frame + 1
-    }
-
-    invariant every rank, since in waiting_since {
-      turns.admits(rank, frame) or since == (old waiting_since)[rank]
-    }
-
-    proof rotation.lineup_is_admitted(turns, frame, place)
-    waiting_since[lineup.rank_at(place)] = frame + 1
-  }
-
-  prove every rank in 0..turns.nodes {
-    if turns.admits(rank, frame) { waiting_since[rank] == frame + 1 }
-  } by {
-    rotation.admitted_is_in_lineup(turns, rank, frame)
-  }
 }

@@ -1,19 +1,4 @@
 import ./helpers { crowded_station, key, run, small_station, toggle, waits_of }
-import ./model { Model }
-
-test "a station runs the model's frames, and counts the same waits" {
-  slot_count = each(1..6)
-  nodes = List.filled_by(each(0..14), n => u64(3 * n))
-  var station = Station(Schedule(key, slot_count, nodes)), model = Model(key, slot_count, nodes)
-  for frame in 0..40 {
-    expect station.advance() == frame
-    expect station.assignment.owners == model.step()
-    expect station.waiting_times() == nodes.map(node => Wait { node, frames: model.waits[node] })
-    for node in nodes { expect station.waiting_time(node) == model.waits[node] }
-  }
-
-  expect station.waiting_time(1) is none
-}
 
 test "nobody has a slot before a station's first frame" {
   station = Station(Schedule(key, 2, [1, 2, 3]), first_frame: each(0, 7))
@@ -38,13 +23,6 @@ test "a new station counts waits from its first frame, even if the set has stood
   run(edit original, 5)
   _ = newer.advance()
   expect original.waiting_time(3) == 2 and newer.waiting_time(3) == 1
-}
-
-test "frame numbers don't wrap around" {
-  var station = Station(Schedule(key, 1, [1, 2]), first_frame: Int.max_value() - 1)
-  expect station.advance() == Int.max_value() - 1
-  expect station.advance() fails OutOfFrames {}
-  expect station.waiting_times().map(wait => wait.frames) == [0, 1]
 }
 
 test "a change takes effect in the next frame, and keeps the other nodes' waits" {
@@ -204,7 +182,7 @@ test "a node that tries to join or leave before every frame keeps nobody waiting
   expect accepted == List.filled_by(80, n => 63 * n)
 }
 
-type FewSlots = Int where 1 <= it <= 4
+pub type FewSlots = Int where 1 <= it <= 4
 type SmallId = u8 where it < 12  // With few ids, steps often name the same node.
 type Step = toggle(SmallId) | run(SmallId)
 
@@ -250,16 +228,6 @@ test "whatever is asked, the waits are the real ones, and none spans more than o
     }
 
     expect Map.of(station.waiting_times(), wait => (wait.node, wait.frames)) == waits
-  }
-}
-
-test "a large network is served in time" {
-  nodes = List.filled_by(20_011, n => u64(n) *% 0x9e37_79b9_7f4a_7c15)
-  var station = Station(Schedule(key, 4096, nodes), first_frame: 1 << 40)
-  for _ in 0..12 {
-    _ = station.advance()
-    expect Set.of(station.assignment.owners.filter_map(owner => owner)).size == 4096
-    expect station.waiting_times().all(wait => wait.frames < 5)
   }
 }
 
@@ -589,11 +557,11 @@ test "after frames, notices and an earlier change, a cancelled one still leaves 
 }
 
 type FewFrames = Int where 1 <= it <= 4
-type Call = book(SmallId, Bool) | toggle(SmallId) | run(FewFrames) | notice(FewFrames) | cancel
+pub type Call = book(SmallId, Bool) | toggle(SmallId) | run(FewFrames) | notice(FewFrames) | cancel
 
 // Makes any call but a cancellation, and returns a booking's frame. A booking flips its node, and
 // may flip it back.
-fn make(edit station: Station, call: Call) -> Frame? {
+pub fn make(edit station: Station, call: Call) -> Frame? {
   match call {
     :book(id, is_undone) => {
       node = u64(id)
@@ -641,52 +609,5 @@ test "after any accepted cancellation, a station is the one that never had those
         history = others
       }
     }
-  }
-}
-
-test "skipping frames leaves a station as running them would" (
-  slot_count: FewSlots,
-  calls: List<Call>,
-) {
-  var station = Station(Schedule(key, slot_count, [1, 2, 3, 4, 5]))
-  for call in calls { _ = make(edit station, call) }
-  var ran = copy station
-  for _ in 0..30 {
-    var skipped = copy station
-    skipped.skip_to(ran.next_frame)
-    expect Station { ..skipped, assignment: ran.assignment } == ran
-    run(edit ran, 1)
-  }
-}
-
-test "a save that no station could have made is invalid, even with the right tag" {
-  var station = small_station()
-  run(edit station, 1)
-  _ = station.book(remove: [5])
-  _ = station.short_notice(10)
-  _ = station.book(register: [6])
-  good = station.to_save()
-  expect Station.resume(good.encode(station.schedule), key, 2, 1) succeeds
-
-  out = good.bookings[0]
-  broken = [
-    Save { ..good, changed_at: 2 },
-    Save { ..good, longest_cover: 9 },
-    Save { ..good, last_covered: Int.max_value(), longest_cover: Int.max_value() },
-    Save { ..good, last_covered: 2 },  // The second change would have joined the first.
-    Save { ..good, nodes: [1, 2, 3, 5, 4] },
-    Save { ..good, waiting_since: [1, 0, 1, 0] },
-    Save { ..good, waiting_since: [1, 0, 1, 0, 1] },
-    Save { ..good, flips: [1] },  // The set didn't change at the next frame.
-    Save { ..good, bookings: [SavedBooking { ..out, frame: 1 }] },
-    Save { ..good, bookings: [SavedBooking { ..out, frame: 2 }] },  // The bound is 3.
-    Save { ..good, bookings: [out, out] },
-    Save { ..good, bookings: [SavedBooking { ..out, flips: [5, 4] }] },
-    Save { ..good, bookings: [SavedBooking { ..out, flips: [6] }] },  // Its wait has no start.
-  ]
-
-  frame = each(0, 1)
-  for saved in broken {
-    expect Station.resume(saved.encode(station.schedule), key, 2, frame) fails InvalidSave {}
   }
 }

@@ -1,11 +1,10 @@
 import codec
-import ./helpers {
+import ../follower { Follower }
+import ../helpers {
   bytes_of, crowded_station, follower_of, key, run, small_station, toggle, waits_of,
   with_bit_flipped,
 }
-import ./uplink {
-  Cancelled, Follower, Frame, Invalid, InvalidSave, Schedule, Station, TooEarly, TooLong, TooSoon,
-}
+import ../notice { Invalid }
 
 fn resumed(station: Station, frame: Frame) -> Station {
   Station.resume(station.save(), key, station.schedule.slot_count, frame)
@@ -181,6 +180,38 @@ test "a large save is invalid with a bit flipped anywhere along it" {
   expect Station.resume(saved, key, 256, frame: 0) succeeds
   for at in 0..=499_499 by 1001 {
     expect Station.resume(with_bit_flipped(saved, 8 * at), key, 256, frame: 0) fails InvalidSave {}
+  }
+}
+
+test "a save that no station could have made is invalid, even with the right tag" {
+  var station = small_station()
+  run(edit station, 1)
+  _ = station.book(remove: [5])
+  _ = station.short_notice(10)
+  _ = station.book(register: [6])
+  good = station.to_save()
+  expect Station.resume(good.encode(station.schedule), key, 2, 1) succeeds
+
+  out = good.bookings[0]
+  broken = [
+    Save { ..good, changed_at: 2 },
+    Save { ..good, longest_cover: 9 },
+    Save { ..good, last_covered: Int.max_value(), longest_cover: Int.max_value() },
+    Save { ..good, last_covered: 2 },  // The second change would have joined the first.
+    Save { ..good, nodes: [1, 2, 3, 5, 4] },
+    Save { ..good, waiting_since: [1, 0, 1, 0] },
+    Save { ..good, waiting_since: [1, 0, 1, 0, 1] },
+    Save { ..good, flips: [1] },  // The set didn't change at the next frame.
+    Save { ..good, bookings: [SavedBooking { ..out, frame: 1 }] },
+    Save { ..good, bookings: [SavedBooking { ..out, frame: 2 }] },  // The bound is 3.
+    Save { ..good, bookings: [out, out] },
+    Save { ..good, bookings: [SavedBooking { ..out, flips: [5, 4] }] },
+    Save { ..good, bookings: [SavedBooking { ..out, flips: [6] }] },  // Its wait has no start.
+  ]
+
+  frame = each(0, 1)
+  for saved in broken {
+    expect Station.resume(saved.encode(station.schedule), key, 2, frame) fails InvalidSave {}
   }
 }
 

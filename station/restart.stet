@@ -205,68 +205,3 @@ fn restore_booking(change: SavedBooking, before: Schedule, began: Frame) -> Book
 
   booking
 }
-
-// Leaves the station as running up to a frame would, apart from its assignment. It takes one pass
-// over the nodes for each change, however many frames there are.
-fn Station.skip_to(edit self, frame: Frame) {
-  require frame >= @next_frame
-
-  claim @next_frame == frame and identical(@assignment, old @assignment)
-  claim every start: Station {
-    if (old self).has_run_from(start) { @has_run_from(start) }
-  }
-
-  while @next_frame < frame {
-    invariant @next_frame >= old @next_frame and @changed_at >= old @changed_at
-    invariant @changed_at == old @changed_at
-      or every since in @waiting_since { since > old @changed_at }
-
-    decreases frame - @next_frame
-
-    spec before = self
-    @skip_within_set(min(frame, @bookings.get(@spent)?.frame else frame))
-    prove every start: Station {
-      if before.has_run_from(start) { @has_run_from(start) }
-    } by {
-      run_goes_on(start, before, self)
-    }
-  }
-}
-
-// The same, up to a frame that's no later than the next change.
-fn Station.skip_within_set(edit self, frame: Frame) {
-  proved require frame > @next_frame
-  proved require @spent == @bookings.size or frame <= @bookings[@spent].frame
-
-  claim @next_frame == frame and @is_step_from(old self)
-  claim identical(@assignment, old @assignment)
-
-  skip_waits(@schedule.rotation(), @next_frame, frame, edit @waiting_since)
-  @next_frame = frame
-  if not @flips.is_empty() {
-    @flips.clear()
-    @fingerprint = none
-  }
-
-  if edit @bookings.get(@spent) is some(booking) and booking.frame == frame {
-    prove every since in @waiting_since { since > @changed_at }
-    booking.bring_in(edit @schedule, edit @flips, edit @waiting_since)
-    @changed_at = frame
-    @spent += 1
-  }
-}
-
-// Restarts the waits of the nodes that have a turn in the frames `first..end`.
-fn skip_waits(turns: rotation.Rotation, first: Frame, end: Frame, edit waiting_since: [Frame]) {
-  require waiting_since.size == turns.nodes
-
-  claim every rank, since in waiting_since {
-    began = end - turns.waited(rank, end)
-    since == if began > first { began } else { (old waiting_since)[rank] }
-  }
-
-  for rank, edit since in waiting_since {
-    began = turns.wait_began(rank, end)
-    if began > first { since = began }
-  }
-}
