@@ -1,7 +1,7 @@
 // The base station: a schedule, a frame counter, how long each node has really waited, and the
 // changes that it has booked and told its followers of.
 
-part station/cancelling, station/frames, station/restart
+part station/cancelling, station/frames, station/notices, station/restart
 part proofs/restart, proofs/station
 
 import ./booking { Booking, flip_node, since_of }
@@ -99,15 +99,6 @@ TooSoon is Shown {
 }
 
 pub type FrameCount = Int where it >= 1
-
-// A notice was refused, because it was for more frames than the station's longest cover.
-pub data TooLong { limit: FrameCount }
-
-TooLong is Shown {
-  fn text(self) -> Text {
-    "a notice can cover at most {@limit.with_noun("frame", "frames")}"
-  }
-}
 
 // A new station knows of no earlier promise, so one that restarts should use `resume`. If it can't,
 // it must still carry on from the frame number that its nodes have reached.
@@ -438,110 +429,6 @@ internal spec fn Station.has_covered(self, before: Station, frames: FrameCount) 
       spent: 0,
       fingerprint: @fingerprint,
     })
-}
-
-// Returns a notice to broadcast, for the followers that are in step. It covers `frames` frames from
-// the next on, or as far as an earlier notice did, and no change can be added to those.
-pub fn Station.short_notice(edit self, frames: FrameCount) -> List<u8> fails TooLong | OutOfFrames {
-  claim if frames > @longest_cover {
-    fails TooLong(refusal) and refusal.limit == @longest_cover
-  } else if @next_frame == Int.max_value() {
-    fails OutOfFrames
-  } else {
-    succeeds
-  }
-
-  claim if fails { identical(self, old self) } else { @has_covered(old self, frames) }
-  claim if succeeds {
-    notice.decode(result, @schedule) returns told and told.start is :short(_) and @is_told_by(told)
-  }
-
-  @cover(frames)
-  fingerprint = @fingerprint else @work_out_fingerprint()
-  @fingerprint = fingerprint
-  @notice_from(:short(fingerprint))
-}
-
-// The same, with the set too, so that any follower can start from it.
-pub fn Station.full_notice(edit self, frames: FrameCount) -> List<u8> fails TooLong | OutOfFrames {
-  claim if frames > @longest_cover {
-    fails TooLong(refusal) and refusal.limit == @longest_cover
-  } else if @next_frame == Int.max_value() {
-    fails OutOfFrames
-  } else {
-    succeeds
-  }
-
-  claim if fails { identical(self, old self) } else { @has_covered(old self, frames) }
-  claim if succeeds {
-    notice.decode(result, @schedule) returns told and told.start is :full(_) and @is_told_by(told)
-  }
-
-  @cover(frames)
-  @notice_from(:full(flip_all(@schedule.nodes, @flips)))
-}
-
-fn Station.cover(edit self, frames: FrameCount) fails TooLong | OutOfFrames {
-  if frames > @longest_cover { fail TooLong { limit: @longest_cover } }
-  can_run = Int.max_value() - @next_frame
-  if can_run == 0 { fail OutOfFrames {} }
-  @last_covered = @next_frame + max(min(frames, can_run), @frames_covered()) - 1
-  @free_spent_bookings()
-}
-
-fn Station.work_out_fingerprint(self) -> u64 {
-  claim @starts_from(:short(result))
-
-  earlier = @schedule.flipped(@flips)
-  prove every other: Schedule {
-    if other.leads_to(@schedule, @flips) { identical(other, earlier) }
-  } by {
-    history_leaves_no_trace(other, earlier)
-  }
-
-  notice.fingerprint(earlier)
-}
-
-fn Station.notice_from(self, take start: Start) -> List<u8> {
-  require @frames_covered() > 0
-  proved require @starts_from(start)
-
-  claim notice.decode(result, @schedule) returns told
-    and told.start == old start
-    and @is_told_by(told)
-
-  last = @last_covered else never
-  var changes = List<Change>()
-  if not @flips.is_empty() { changes.push(Change { frame: @next_frame, flips: @flips }) }
-  for at in @spent..@bookings.size {
-    invariant notice.are_well_formed(
-      changes,
-      @next_frame,
-      min(last, if at == @spent { @next_frame } else { @bookings[at - 1].frame }),
-    )
-    invariant every node: NodeId {
-      every frame: Int {
-        flips_at(changes, node, frame) == @flips_before(at, node, frame)
-      }
-    }
-
-    booking = @bookings[at]
-    if booking.frame > last { break }
-    if not booking.flips.is_empty() {
-      changes.push(Change { frame: booking.frame, flips: booking.flips })
-    }
-  }
-
-  prove every node: NodeId {
-    every frame in @next_frame..=last {
-      @has_in(node, frame)
-        == (@has_in(node, frame - 1) != @flips_before(@bookings.size, node, frame))
-    }
-  }
-
-  told = Notice { first: @next_frame, last, start, changes }
-  proof notice.reads_back(told, @schedule, @schedule)
-  told.encode(@schedule)
 }
 
 fn Station.free_spent_bookings(edit self) {
