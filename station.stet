@@ -2,6 +2,7 @@
 // changes that it has booked and told its followers of.
 
 part station/cancelling, station/changes, station/frames, station/notices, station/restart
+part station/spacing
 part proofs/restart, proofs/station
 
 import ./booking { Booking, flip_node, since_of }
@@ -194,22 +195,6 @@ internal spec fn Station.is_same_as(self, other: Station, extra: Size) -> Bool {
     and identical(self, Station { ..other, bookings: @bookings, spent: @spent })
 }
 
-// The set as all the bookings leave it.
-fn Station.last_schedule(self) -> read Schedule {
-  if @spent < @bookings.size { @bookings[@bookings.size - 1].schedule } else { @schedule }
-}
-
-// The first frame of that set.
-fn Station.last_change(self) -> Frame {
-  if @spent < @bookings.size { @bookings[@bookings.size - 1].frame } else { @changed_at }
-}
-
-// How many of the frames that haven't run a notice has covered.
-fn Station.frames_covered(self) -> Int {
-  last = @last_covered else return 0
-  max(last + 1 - @next_frame, 0)
-}
-
 // Whether a change can take effect at a frame. That hasn't run and isn't covered, and the last set
 // either begins with it, or has by then run enough frames to have had a slot for each node.
 pub spec fn Station.can_change_at(self, frame: Int) -> Bool {
@@ -217,23 +202,6 @@ pub spec fn Station.can_change_at(self, frame: Int) -> Bool {
   frame >= @next_frame
     and not @covers(frame)
     and (stood == 0 or stood * @schedule.slot_count >= @last_schedule().nodes.size)
-}
-
-// How many more frames must run before a booking that's made now takes effect. Until then, no node
-// can be registered or removed directly. A change reshuffles the turns, so a set that has run a
-// frame has to stand for its bound, which gives every node a slot.
-pub fn Station.frames_until_change(self) -> Int {
-  claim result >= 0
-
-  claim every sooner in 0..result { not @can_change_at(@next_frame + sooner) }
-  claim @can_change_at(@next_frame + result) or result == Int.max_value()
-
-  until_last_change = @last_change() - @next_frame
-  if until_last_change >= @frames_covered() { return until_last_change }
-
-  // A set that's booked for the very last frames can have to stand for longer than an Int holds.
-  bound = @last_schedule().nodes.size.ceil_div(@schedule.slot_count)
-  max(until_last_change.checked_add(bound) else Int.max_value(), @frames_covered())
 }
 
 // Whether a notice covers what the station has promised, and gives the nodes of each such frame.
