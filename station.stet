@@ -2,7 +2,7 @@
 // changes that it has booked and told its followers of.
 
 part station/cancelling, station/changes, station/frames, station/notices, station/restart
-part station/spacing
+part station/spacing, station/specs
 part proofs/restart, proofs/station
 
 import ./booking { Booking, flip_node, since_of }
@@ -148,97 +148,6 @@ pub fn Station.waiting_times(self) -> List<Wait> {
     node: @schedule.nodes[rank],
     frames: @next_frame - @waiting_since[rank],
   })
-}
-
-// Whether a frame is still to run, and a notice has covered it.
-pub spec fn Station.covers(self, frame: Int) -> Bool {
-  @last_covered is some(last) and @next_frame <= frame <= last
-}
-
-// Whether a node is registered in the latest frame, or will be in a later one as things stand.
-pub spec fn Station.has_in(self, node: NodeId, frame: Int) -> Bool {
-  if frame < @next_frame { return @schedule.nodes.has(node) != @flips.has(node) }
-  at = @bookings.find_last_where(booking => booking.frame <= frame) else -1
-  if at >= @spent { @bookings[at].schedule.nodes.has(node) } else { @schedule.nodes.has(node) }
-}
-
-// Whether two ascending lists have just the nodes that join at a frame, and those that leave.
-pub spec fn Station.changes_by(self, registered: [NodeId], removed: [NodeId], frame: Int) -> Bool {
-  ascends(registered) and ascends(removed) and every node: NodeId {
-    was_in = @has_in(node, frame - 1)
-    is_in = @has_in(node, frame)
-    registered.has(node) == (is_in and not was_in) and removed.has(node) == (was_in and not is_in)
-  }
-}
-
-pub spec fn Station.has_bookings(self) -> Bool { @spent < @bookings.size }
-
-// Whether a change that hasn't been brought in is booked for a frame.
-pub spec fn Station.is_booked(self, frame: Int) -> Bool {
-  any at in @spent..@bookings.size { @bookings[at].frame == frame }
-}
-
-// Whether such a change registers a node, whose wait then starts at 0.
-pub spec fn Station.is_booked_in(self, node: NodeId, frame: Int) -> Bool {
-  any at in @spent..@bookings.size {
-    @bookings[at].frame == frame and @bookings[at].since(node) == frame
-  }
-}
-
-// Whether it differs from another station only in the spent bookings that it has yet to free, and
-// in having `extra` more changes booked after the other's.
-internal spec fn Station.is_same_as(self, other: Station, extra: Size) -> Bool {
-  @bookings.size - @spent == other.bookings.size - other.spent + extra
-    and (every at in 0..other.bookings.size - other.spent {
-      identical(@bookings[@spent + at], other.bookings[other.spent + at])
-    })
-    and identical(self, Station { ..other, bookings: @bookings, spent: @spent })
-}
-
-// Whether a change can take effect at a frame. That hasn't run and isn't covered, and the last set
-// either begins with it, or has by then run enough frames to have had a slot for each node.
-pub spec fn Station.can_change_at(self, frame: Int) -> Bool {
-  stood = frame - @last_change()
-  frame >= @next_frame
-    and not @covers(frame)
-    and (stood == 0 or stood * @schedule.slot_count >= @last_schedule().nodes.size)
-}
-
-// Whether a notice covers what the station has promised, and gives the nodes of each such frame.
-internal spec fn Station.is_told_by(self, told: Notice) -> Bool {
-  told.first == @next_frame
-    and told.last == @last_covered
-    and @starts_from(told.start)
-    and every node: NodeId {
-      every frame in told.first..=told.last {
-        @has_in(node, frame) == (@has_in(node, frame - 1) != flips_at(told.changes, node, frame))
-      }
-    }
-}
-
-internal spec fn Station.starts_from(self, start: Start) -> Bool {
-  match start {
-    :short(hash) => every earlier: Schedule {
-      if earlier.leads_to(@schedule, @flips) { hash == notice.fingerprint(earlier) }
-    }
-    :full(nodes) => ascends(nodes)
-      and every node: NodeId { nodes.has(node) == @has_in(node, @next_frame - 1) }
-  }
-}
-
-// Whether it differs from an earlier station only in having covered some frames.
-internal spec fn Station.has_covered(self, before: Station, frames: FrameCount) -> Bool {
-  @last_covered is some(last)
-    and last == max(min(@next_frame + frames, Int.max_value()) - 1, before.last_covered else 0)
-    and @bookings == before.bookings[before.spent..]
-    and @spent == 0
-    and identical(self, Station {
-      ..before,
-      last_covered: @last_covered,
-      bookings: @bookings,
-      spent: 0,
-      fingerprint: @fingerprint,
-    })
 }
 
 fn Station.free_spent_bookings(edit self) {
