@@ -6,12 +6,13 @@ import ./support { in_time, insist, key }
 
 const slot_count = 256
 
-fn resumed(take station: Station, frame: Int, time_limit: Duration) -> Station {
+fn resumed(station: Station, frame: Int, time_limit: Duration) -> Station {
+  var outcome: Station? = none
   in_time("saving, and resuming at frame {frame},", time_limit, () => {
-    station = Station.resume(station.save(), key, slot_count, frame)
+    outcome = Station.resume(station.save(), key, slot_count, frame)
   })
 
-  station
+  outcome else panic("it didn't resume")
 }
 
 fn main() {
