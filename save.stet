@@ -15,13 +15,14 @@ pub data Save {
   nodes: List<NodeId>,
   waiting_since: List<Frame>,
   flips: List<NodeId>,
-  bookings: List<SavedBooking>,  // Just those that are still waiting.
+  changes: List<SavedChange>,  // Just those that are still waiting.
 }
 
-Save is Bytes
+// A field's name is part of the bytes, and this one had another when the first saves were made.
+Save is Bytes { changes as "bookings" }
 
 // The newcomers are the nodes whose waits it starts, which include any that it books out and in.
-pub data SavedBooking { frame: Frame, flips: List<NodeId>, newcomers: List<NodeId> }
+pub data SavedChange { frame: Frame, flips: List<NodeId>, newcomers: List<NodeId> }
 
 // The bytes are damaged, aren't a save, or were made with another key or slot count.
 pub data InvalidSave {}

@@ -5,12 +5,12 @@ part station/cancelling, station/changes, station/frames, station/notices, stati
 part station/spacing, station/specs
 part proofs/restart, proofs/station
 
-import ./booking { Booking, flip_node, since_of }
+import ./booked_change { BookedChange, flip_node, since_of }
 import ./id_lists { ascends, flip, flip_all, is_ascending }
 import ./notice { Change, Notice, Start, flips_at }
 import ./placement { NodeId }
 import ./rotation { Frame, SlotCount }
-import ./save { InvalidSave, Save, SavedBooking }
+import ./save { InvalidSave, Save, SavedChange }
 import ./schedule { Assignment, Key, RosterError, Schedule, history_leaves_no_trace }
 
 pub type Station {
@@ -25,9 +25,9 @@ pub type Station {
   // a frame only touches the nodes that it serves.
   waiting_since: List<Frame>,
 
-  // In order of frame, with one for each change. The first `spent` have been brought in, and are
+  // The booked changes, in order of frame. The first `spent` have been brought in, and are
   // only waiting for a call that may free them.
-  bookings: List<Booking> = [],
+  changes: List<BookedChange> = [],
   spent: Size = 0,
 
   // A notice starts from the set of the latest frame, or at first from the one that the station was
@@ -45,22 +45,22 @@ pub type Station {
 
   claim ascends(@flips) and (@flips.is_empty() or @changed_at == @next_frame)
   claim @last_covered != Int.max_value()
-  claim @spent <= @bookings.size
-  claim @bookings.strictly_sorted((a, b) => a.frame < b.frame)
-  claim every at in 0..@spent { @bookings[at].frame <= @changed_at }
-  claim every at in @spent..@bookings.size {
-    @bookings[at].frame > @next_frame
-      and @bookings[at].schedule.has_same_settings(@schedule)
+  claim @spent <= @changes.size
+  claim @changes.strictly_sorted((a, b) => a.frame < b.frame)
+  claim every at in 0..@spent { @changes[at].frame <= @changed_at }
+  claim every at in @spent..@changes.size {
+    @changes[at].frame > @next_frame
+      and @changes[at].schedule.has_same_settings(@schedule)
       and if at == @spent {
-        @bookings[at].follows(@schedule, @changed_at)
+        @changes[at].follows(@schedule, @changed_at)
       } else {
-        @bookings[at].follows(@bookings[at - 1].schedule, @bookings[at - 1].frame)
+        @changes[at].follows(@changes[at - 1].schedule, @changes[at - 1].frame)
       }
   }
 
   // A booking joins the last change, unless a notice has covered that.
-  claim every at in @spent..@bookings.size - 1 {
-    @last_covered is some(last) and @bookings[at].frame <= last
+  claim every at in @spent..@changes.size - 1 {
+    @last_covered is some(last) and @changes[at].frame <= last
   }
 
   claim if @fingerprint is some(hash) {
@@ -150,7 +150,7 @@ pub fn Station.waiting_times(self) -> List<Wait> {
   })
 }
 
-fn Station.free_spent_bookings(edit self) {
-  @bookings.remove_range(0, @spent)
+fn Station.free_spent_changes(edit self) {
+  @changes.remove_range(0, @spent)
   @spent = 0
 }

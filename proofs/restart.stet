@@ -11,39 +11,39 @@ internal spec fn Station.is_saved_as(self, saved: Save) -> Bool {
     and saved.nodes == @schedule.nodes
     and saved.waiting_since == @waiting_since
     and saved.flips == @flips
-    and saved.bookings.size == @bookings.size - @spent
-    and every at, change in saved.bookings { is_booking_of(change, @bookings[@spent + at]) }
+    and saved.changes.size == @changes.size - @spent
+    and every at, record in saved.changes { is_saved_from(record, @changes[@spent + at]) }
 }
 
-spec fn is_booking_of(change: SavedBooking, booking: Booking) -> Bool {
-  change.frame == booking.frame and change.flips == booking.flips and every node: NodeId {
-    change.newcomers.has(node)
-      == (booking.schedule.nodes.has(node) and booking.since(node) == booking.frame)
+spec fn is_saved_from(record: SavedChange, change: BookedChange) -> Bool {
+  record.frame == change.frame and record.flips == change.flips and every node: NodeId {
+    record.newcomers.has(node)
+      == (change.schedule.nodes.has(node) and change.since(node) == change.frame)
   }
 }
 
 // Whether it has another station's waiting changes, apart from the first few.
 spec fn Station.awaits_rest_of(self, other: Station) -> Bool {
-  made = other.bookings.size - (@bookings.size - @spent)
-  made >= other.spent and every at in @spent..@bookings.size {
-    identical(@bookings[at], other.bookings[made + at - @spent])
+  made = other.changes.size - (@changes.size - @spent)
+  made >= other.spent and every at in @spent..@changes.size {
+    identical(@changes[at], other.changes[made + at - @spent])
   }
 }
 
-// The frame that a node's wait will have begun with by `frame`, when the bookings before `made`
+// The frame that a node's wait will have begun with by `frame`, when the changes before `made`
 // have been brought in.
 spec fn Station.since_by(self, node: NodeId, frame: Frame, made: Int) -> Int {
   decreases made
 
-  if not (@spent < made <= @bookings.size) { return @since_in_set(node, frame) }
-  booking = @bookings[made - 1]
-  began = frame - booking.schedule.waited(node, frame)
-  if began > booking.frame {
+  if not (@spent < made <= @changes.size) { return @since_in_set(node, frame) }
+  change = @changes[made - 1]
+  began = frame - change.schedule.waited(node, frame)
+  if began > change.frame {
     began
-  } else if booking.since(node) == booking.frame {
-    booking.frame
+  } else if change.since(node) == change.frame {
+    change.frame
   } else {
-    @since_by(node, booking.frame, made - 1)
+    @since_by(node, change.frame, made - 1)
   }
 }
 
@@ -51,7 +51,7 @@ spec fn Station.since_by(self, node: NodeId, frame: Frame, made: Int) -> Int {
 internal spec fn Station.has_run_from(self, start: Station) -> Bool {
   opaque
 
-  made = start.bookings.size - (@bookings.size - @spent)
+  made = start.changes.size - (@changes.size - @spent)
   @next_frame >= start.next_frame
     and @last_covered == start.last_covered
     and @longest_cover == start.longest_cover
@@ -61,7 +61,7 @@ internal spec fn Station.has_run_from(self, start: Station) -> Bool {
         and @changed_at == start.changed_at
         and if @next_frame == start.next_frame { @flips == start.flips } else { @flips.is_empty() }
     } else {
-      latest = start.bookings[made - 1]
+      latest = start.changes[made - 1]
       identical(@schedule, latest.schedule)
         and @changed_at == latest.frame
         and if @next_frame == latest.frame { @flips == latest.flips } else { @flips.is_empty() }
@@ -78,18 +78,18 @@ internal spec fn Station.is_step_from(self, before: Station) -> Bool {
   @next_frame > before.next_frame
     and @last_covered == before.last_covered
     and @longest_cover == before.longest_cover
-    and @bookings.size == before.bookings.size
-    and (every at in @spent..@bookings.size { identical(@bookings[at], before.bookings[at]) })
-    and if before.bookings.get(before.spent) is some(booking) and booking.frame <= @next_frame {
+    and @changes.size == before.changes.size
+    and (every at in @spent..@changes.size { identical(@changes[at], before.changes[at]) })
+    and if before.changes.get(before.spent) is some(change) and change.frame <= @next_frame {
       @spent == before.spent + 1
-        and @changed_at == booking.frame == @next_frame
-        and identical(@schedule, booking.schedule)
-        and @flips == booking.flips
+        and @changed_at == change.frame == @next_frame
+        and identical(@schedule, change.schedule)
+        and @flips == change.flips
         and every rank, since in @waiting_since {
           node = @schedule.nodes[rank]
           since
-            == if booking.since(node) == booking.frame {
-              booking.frame
+            == if change.since(node) == change.frame {
+              change.frame
             } else {
               before.since_in_set(node, @next_frame)
             }
@@ -130,7 +130,7 @@ internal proof fn run_goes_on(start: Station, before: Station, after: Station) {
 
   claim after.has_run_from(start)
 
-  spec made = start.bookings.size - (before.bookings.size - before.spent)
+  spec made = start.changes.size - (before.changes.size - before.spent)
   prove every node in before.schedule.nodes {
     before.since_in_set(node, after.next_frame) == start.since_by(node, after.next_frame, made)
   } by {
@@ -138,7 +138,7 @@ internal proof fn run_goes_on(start: Station, before: Station, after: Station) {
   }
 }
 
-// Whether two stations differ only in their latest assignment, in the spent bookings that they have
+// Whether two stations differ only in their latest assignment, in the spent changes that they have
 // yet to free, and in whether they have worked out the fingerprint. No later call depends on those.
 internal spec fn Station.goes_on_as(self, other: Station) -> Bool {
   identical(@schedule, other.schedule)
@@ -148,7 +148,7 @@ internal spec fn Station.goes_on_as(self, other: Station) -> Bool {
     and @longest_cover == other.longest_cover
     and @waiting_since == other.waiting_since
     and @flips == other.flips
-    and @bookings.size - @spent == other.bookings.size - other.spent
+    and @changes.size - @spent == other.changes.size - other.spent
     and @awaits_rest_of(other)
 }
 
@@ -159,18 +159,18 @@ internal proof fn runs_agree(start: Station, a: Station, b: Station) {
 }
 
 // A station's claims about its waiting changes.
-spec fn can_wait(bookings: [Booking], saved: Save, present: Schedule) -> Bool {
-  bookings.strictly_sorted((a, b) => a.frame < b.frame)
-    and (every at in 0..bookings.size - 1 {
-      saved.last_covered is some(last) and bookings[at].frame <= last
+spec fn can_wait(changes: [BookedChange], saved: Save, present: Schedule) -> Bool {
+  changes.strictly_sorted((a, b) => a.frame < b.frame)
+    and (every at in 0..changes.size - 1 {
+      saved.last_covered is some(last) and changes[at].frame <= last
     })
-    and every at, booking in bookings {
-      booking.frame > saved.next_frame
-        and booking.schedule.has_same_settings(present)
+    and every at, change in changes {
+      change.frame > saved.next_frame
+        and change.schedule.has_same_settings(present)
         and if at == 0 {
-          booking.follows(present, saved.changed_at)
+          change.follows(present, saved.changed_at)
         } else {
-          booking.follows(bookings[at - 1].schedule, bookings[at - 1].frame)
+          change.follows(changes[at - 1].schedule, changes[at - 1].frame)
         }
     }
 }

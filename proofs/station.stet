@@ -2,22 +2,22 @@
 
 part of station
 
-// Whether a node is flipped at a frame, by a change that's been made or by a booking before `end`.
+// Whether a node is flipped at a frame, by a change that's made or a booked one before `end`.
 spec fn Station.flips_before(self, end: Int, node: NodeId, frame: Int) -> Bool {
-  (frame == @next_frame and @flips.has(node)) or any at in @spent..min(end, @bookings.size) {
-    @bookings[at].frame == frame and @bookings[at].flips.has(node)
+  (frame == @next_frame and @flips.has(node)) or any at in @spent..min(end, @changes.size) {
+    @changes[at].frame == frame and @changes[at].flips.has(node)
   }
 }
 
-// A waiting booking holds its frame's set, and its flips lead back to that of the frame before.
-proof fn booking_gives_its_sets(station: Station, at: Size) {
-  require station.spent <= at < station.bookings.size
+// A waiting change holds its frame's set, and its flips lead back to that of the frame before.
+proof fn change_gives_its_sets(station: Station, at: Size) {
+  require station.spent <= at < station.changes.size
 
-  spec booking = station.bookings[at]
+  spec change = station.changes[at]
 
   claim every node: NodeId {
-    station.has_in(node, booking.frame) == booking.schedule.nodes.has(node)
-      and station.has_in(node, booking.frame - 1)
-        == (booking.schedule.nodes.has(node) != booking.flips.has(node))
+    station.has_in(node, change.frame) == change.schedule.nodes.has(node)
+      and station.has_in(node, change.frame - 1)
+        == (change.schedule.nodes.has(node) != change.flips.has(node))
   }
 }

@@ -31,7 +31,7 @@ pub fn Station.cancel(edit self, frame: Frame) -> Cancelled fails NothingBooked 
   }
 
   claim if fails { identical(self, old self) }
-  claim identical(self, Station { ..old self, bookings: @bookings })
+  claim identical(self, Station { ..old self, changes: @changes })
   claim if succeeds {
     (old self).changes_by(result.registered, result.removed, frame)
   }
@@ -67,17 +67,17 @@ pub fn Station.cancel(edit self, frame: Frame) -> Cancelled fails NothingBooked 
     }
   }
 
-  at = @bookings.find_where(booking => booking.frame == frame) else fail NothingBooked { frame }
+  at = @changes.find_where(change => change.frame == frame) else fail NothingBooked { frame }
   if at < @spent { fail NothingBooked { frame } }
-  proof booking_gives_its_sets(self, at)
+  proof change_gives_its_sets(self, at)
 
-  booking = @bookings[at]
-  registered = booking.flips.filter(node => booking.schedule.rank_of(node) is not none)
-  removed = booking.flips.filter(node => booking.schedule.rank_of(node) is none)
+  change = @changes[at]
+  registered = change.flips.filter(node => change.schedule.rank_of(node) is not none)
+  removed = change.flips.filter(node => change.schedule.rank_of(node) is none)
 
   if frame - @next_frame < @frames_covered() { fail AlreadyCovered { frame, registered, removed } }
 
   // Only a covered change has others after it, so no later booking's set or frame depends on it.
-  _ = @bookings.remove(at)
+  _ = @changes.remove(at)
   Cancelled { registered, removed }
 }

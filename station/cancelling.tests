@@ -144,7 +144,7 @@ test "after frames, notices and an earlier change, a cancelled one still leaves 
 
 // Leaves out what can make no difference to a later call.
 fn essence(take station: Station) -> Station {
-  station.free_spent_bookings()
+  station.free_spent_changes()
   station.fingerprint = none
   station
 }

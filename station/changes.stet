@@ -122,7 +122,7 @@ pub fn Station.book(edit self, register: [NodeId] = [], remove: [NodeId] = []) -
   frame = @next_frame + frames_left
   if register.is_empty() and remove.is_empty() { return frame }
 
-  @free_spent_bookings()
+  @free_spent_changes()
 
   // Only the first booking for a later frame has to copy the set, if ids come one at a time.
   if register.size + remove.size == 1 {
@@ -132,16 +132,16 @@ pub fn Station.book(edit self, register: [NodeId] = [], remove: [NodeId] = []) -
       return frame
     }
 
-    if edit @bookings.last() is some(earlier) and earlier.frame == frame {
+    if edit @changes.last() is some(earlier) and earlier.frame == frame {
       earlier.flip(flips[0])
       return frame
     }
   }
 
-  var booking = Booking(frame, @last_schedule(), flips, newcomers: register)
+  var change = BookedChange(frame, @last_schedule(), flips, newcomers: register)
   if frame == @next_frame {
-    booking.add_flips(@flips)
-    booking.bring_in(edit @schedule, edit @flips, edit @waiting_since)
+    change.add_flips(@flips)
+    change.bring_in(edit @schedule, edit @flips, edit @waiting_since)
     @changed_at = frame
 
     // So the set that a notice starts from is the same, and its fingerprint is still good.
@@ -149,12 +149,12 @@ pub fn Station.book(edit self, register: [NodeId] = [], remove: [NodeId] = []) -
       (@schedule.nodes.has(node) != @flips.has(node))
         == ((old @schedule.nodes).has(node) != (old @flips).has(node))
     }
-  } else if edit @bookings.last() is some(earlier) and earlier.frame == frame {
-    booking.add_flips(earlier.flips)
-    booking.carry_waits(earlier.schedule, earlier.waiting_since)
-    earlier = booking
+  } else if edit @changes.last() is some(earlier) and earlier.frame == frame {
+    change.add_flips(earlier.flips)
+    change.carry_waits(earlier.schedule, earlier.waiting_since)
+    earlier = change
   } else {
-    @bookings.push(booking)
+    @changes.push(change)
   }
 
   frame

@@ -66,9 +66,9 @@ pub fn Station.advance(edit self) -> Frame fails OutOfFrames {
     @fingerprint = none
   }
 
-  if edit @bookings.get(@spent) is some(booking) and booking.frame == @next_frame {
+  if edit @changes.get(@spent) is some(change) and change.frame == @next_frame {
     prove every since in @waiting_since { since > @changed_at }
-    booking.bring_in(edit @schedule, edit @flips, edit @waiting_since)
+    change.bring_in(edit @schedule, edit @flips, edit @waiting_since)
     prove every rank, since in @waiting_since {
       @schedule.nodes.has(@schedule.nodes[rank]) and since > @changed_at
     }
@@ -98,7 +98,7 @@ fn Station.skip_to(edit self, frame: Frame) {
     decreases frame - @next_frame
 
     spec before = self
-    @skip_within_set(min(frame, @bookings.get(@spent)?.frame else frame))
+    @skip_within_set(min(frame, @changes.get(@spent)?.frame else frame))
     prove every start: Station {
       if before.has_run_from(start) { @has_run_from(start) }
     } by {
@@ -110,7 +110,7 @@ fn Station.skip_to(edit self, frame: Frame) {
 // The same, up to a frame that's no later than the next change.
 fn Station.skip_within_set(edit self, frame: Frame) {
   proved require frame > @next_frame
-  proved require @spent == @bookings.size or frame <= @bookings[@spent].frame
+  proved require @spent == @changes.size or frame <= @changes[@spent].frame
 
   claim @next_frame == frame and @is_step_from(old self)
   claim identical(@assignment, old @assignment)
@@ -122,9 +122,9 @@ fn Station.skip_within_set(edit self, frame: Frame) {
     @fingerprint = none
   }
 
-  if edit @bookings.get(@spent) is some(booking) and booking.frame == frame {
+  if edit @changes.get(@spent) is some(change) and change.frame == frame {
     prove every since in @waiting_since { since > @changed_at }
-    booking.bring_in(edit @schedule, edit @flips, edit @waiting_since)
+    change.bring_in(edit @schedule, edit @flips, edit @waiting_since)
     @changed_at = frame
     @spent += 1
   }

@@ -57,7 +57,7 @@ fn Station.cover(edit self, frames: FrameCount) fails TooLong | OutOfFrames {
   can_run = Int.max_value() - @next_frame
   if can_run == 0 { fail OutOfFrames {} }
   @last_covered = @next_frame + max(min(frames, can_run), @frames_covered()) - 1
-  @free_spent_bookings()
+  @free_spent_changes()
 }
 
 fn Station.work_out_fingerprint(self) -> u64 {
@@ -82,35 +82,35 @@ fn Station.notice_from(self, take start: Start) -> List<u8> {
     and @is_told_by(told)
 
   last = @last_covered else never
-  var changes = List<Change>()
-  if not @flips.is_empty() { changes.push(Change { frame: @next_frame, flips: @flips }) }
-  for at in @spent..@bookings.size {
+  var listed = List<Change>()
+  if not @flips.is_empty() { listed.push(Change { frame: @next_frame, flips: @flips }) }
+  for at in @spent..@changes.size {
     invariant notice.are_well_formed(
-      changes,
+      listed,
       @next_frame,
-      min(last, if at == @spent { @next_frame } else { @bookings[at - 1].frame }),
+      min(last, if at == @spent { @next_frame } else { @changes[at - 1].frame }),
     )
     invariant every node: NodeId {
       every frame: Int {
-        flips_at(changes, node, frame) == @flips_before(at, node, frame)
+        flips_at(listed, node, frame) == @flips_before(at, node, frame)
       }
     }
 
-    booking = @bookings[at]
-    if booking.frame > last { break }
-    if not booking.flips.is_empty() {
-      changes.push(Change { frame: booking.frame, flips: booking.flips })
+    change = @changes[at]
+    if change.frame > last { break }
+    if not change.flips.is_empty() {
+      listed.push(Change { frame: change.frame, flips: change.flips })
     }
   }
 
   prove every node: NodeId {
     every frame in @next_frame..=last {
       @has_in(node, frame)
-        == (@has_in(node, frame - 1) != @flips_before(@bookings.size, node, frame))
+        == (@has_in(node, frame - 1) != @flips_before(@changes.size, node, frame))
     }
   }
 
-  told = Notice { first: @next_frame, last, start, changes }
+  told = Notice { first: @next_frame, last, start, changes: listed }
   proof notice.reads_back(told, @schedule, @schedule)
   told.encode(@schedule)
 }

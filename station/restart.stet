@@ -45,7 +45,7 @@ pub fn Station.resume(saved: [u8], key: Key, slot_count: SlotCount, frame: Frame
   var station = restore(save.decode(saved, network), network) else fail InvalidSave {}
   if frame < station.next_frame { fail TooEarly { next_frame: station.next_frame } }
   station.skip_to(frame)
-  station.free_spent_bookings()
+  station.free_spent_changes()
   station
 }
 
@@ -60,10 +60,10 @@ fn Station.to_save(self) -> Save {
     nodes: @schedule.nodes,
     waiting_since: @waiting_since,
     flips: @flips,
-    bookings: @bookings[@spent..].map(booking => SavedBooking {
-      frame: booking.frame,
-      flips: booking.flips,
-      newcomers: booking.newcomers(),
+    changes: @changes[@spent..].map(change => SavedChange {
+      frame: change.frame,
+      flips: change.flips,
+      newcomers: change.newcomers(),
     }),
   }
 }
@@ -103,7 +103,7 @@ fn restore(take saved: Save, network: Schedule) -> Station? {
   if not has_possible_waits(saved, schedule.rotation()) { return none }
 
   Station {
-    bookings: try restore_bookings(saved, schedule),
+    changes: try restore_changes(saved, schedule),
     assignment: Assignment(schedule.slot_count),
     schedule,
     next_frame,
@@ -132,76 +132,73 @@ fn has_possible_waits(saved: Save, turns: rotation.Rotation) -> Bool {
   true
 }
 
-fn restore_bookings(saved: Save, schedule: Schedule) -> List<Booking>? {
+fn restore_changes(saved: Save, schedule: Schedule) -> List<BookedChange>? {
   claim every start: Station {
     if start.is_saved_as(saved) and identical(start.schedule, schedule) {
-      result is some(bookings)
-        and bookings.size == saved.bookings.size
-        and every at, booking in bookings { identical(booking, start.bookings[start.spent + at]) }
+      result is some(changes)
+        and changes.size == saved.changes.size
+        and every at, change in changes { identical(change, start.changes[start.spent + at]) }
     }
   }
 
-  claim if result is some(bookings) { can_wait(bookings, saved, schedule) }
+  claim if result is some(changes) { can_wait(changes, saved, schedule) }
 
-  var bookings = List<Booking>()
-  for at, change in saved.bookings {
-    invariant bookings.size == at and can_wait(bookings, saved, schedule)
+  var changes = List<BookedChange>()
+  for at, record in saved.changes {
+    invariant changes.size == at and can_wait(changes, saved, schedule)
     invariant every start: Station {
       if start.is_saved_as(saved) and identical(start.schedule, schedule) {
-        every done, booking in bookings { identical(booking, start.bookings[start.spent + done]) }
+        every done, change in changes { identical(change, start.changes[start.spent + done]) }
       }
     }
 
-    if change.frame <= saved.next_frame { return none }
-    booking = if at == 0 {
-      try restore_booking(change, schedule, saved.changed_at)
+    if record.frame <= saved.next_frame { return none }
+    change = if at == 0 {
+      try restore_change(record, schedule, saved.changed_at)
     } else {
-      earlier = bookings[at - 1]
+      earlier = changes[at - 1]
       if not (saved.last_covered is some(last) and earlier.frame <= last) { return none }
-      try restore_booking(change, earlier.schedule, earlier.frame)
+      try restore_change(record, earlier.schedule, earlier.frame)
     }
 
-    bookings.push(booking)
+    changes.push(change)
   }
 
-  bookings
+  changes
 }
 
 // Returns none unless it can be the next change after a set that begins at the frame `began`.
-fn restore_booking(change: SavedBooking, before: Schedule, began: Frame) -> Booking? {
-  claim if result is some(booking) {
-    booking.frame == change.frame and booking.follows(before, began)
+fn restore_change(record: SavedChange, before: Schedule, began: Frame) -> BookedChange? {
+  claim if result is some(change) {
+    change.frame == record.frame and change.follows(before, began)
   }
 
-  claim every booked: Booking {
-    if is_booking_of(change, booked) and booked.follows(before, began) {
-      result is some(booking) and identical(booking, booked)
+  claim every booked: BookedChange {
+    if is_saved_from(record, booked) and booked.follows(before, began) {
+      result is some(change) and identical(change, booked)
     }
   }
 
   bound = before.nodes.size.ceil_div(before.slot_count)
-  if change.frame - began < max(bound, 1) or not is_ascending(change.flips) { return none }
-  booking = Booking(change.frame, before, change.flips, change.newcomers)
-  prove every booked: Booking {
-    if is_booking_of(change, booked) and booked.follows(before, began) {
-      identical(booking, booked)
-    }
+  if record.frame - began < max(bound, 1) or not is_ascending(record.flips) { return none }
+  change = BookedChange(record.frame, before, record.flips, record.newcomers)
+  prove every booked: BookedChange {
+    if is_saved_from(record, booked) and booked.follows(before, began) { identical(change, booked) }
   } by {
-    history_leaves_no_trace(booked.schedule, booking.schedule)
-    prove every rank, node in booking.schedule.nodes {
-      booking.waiting_since[rank]
-        == booking.since(node)
+    history_leaves_no_trace(booked.schedule, change.schedule)
+    prove every rank, node in change.schedule.nodes {
+      change.waiting_since[rank]
+        == change.since(node)
         == booked.since(node)
         == booked.waiting_since[rank]
     }
   }
 
-  for node in change.flips {
-    if booking.schedule.rank_of(node) is some(rank)
-        and booking.waiting_since[rank] != change.frame {
+  for node in record.flips {
+    if change.schedule.rank_of(node) is some(rank) and change.waiting_since[rank] != record.frame {
       return none
     }
   }
 
-  booking
+  change
 }

@@ -192,7 +192,7 @@ test "a save that no station could have made is invalid, even with the right tag
   good = station.to_save()
   expect Station.resume(good.encode(station.schedule), key, 2, 1) succeeds
 
-  out = good.bookings[0]
+  out = good.changes[0]
   broken = [
     Save { ..good, changed_at: 2 },
     Save { ..good, longest_cover: 9 },
@@ -202,11 +202,11 @@ test "a save that no station could have made is invalid, even with the right tag
     Save { ..good, waiting_since: [1, 0, 1, 0] },
     Save { ..good, waiting_since: [1, 0, 1, 0, 1] },
     Save { ..good, flips: [1] },  // The set didn't change at the next frame.
-    Save { ..good, bookings: [SavedBooking { ..out, frame: 1 }] },
-    Save { ..good, bookings: [SavedBooking { ..out, frame: 2 }] },  // The bound is 3.
-    Save { ..good, bookings: [out, out] },
-    Save { ..good, bookings: [SavedBooking { ..out, flips: [5, 4] }] },
-    Save { ..good, bookings: [SavedBooking { ..out, flips: [6] }] },  // Its wait has no start.
+    Save { ..good, changes: [SavedChange { ..out, frame: 1 }] },
+    Save { ..good, changes: [SavedChange { ..out, frame: 2 }] },  // The bound is 3.
+    Save { ..good, changes: [out, out] },
+    Save { ..good, changes: [SavedChange { ..out, flips: [5, 4] }] },
+    Save { ..good, changes: [SavedChange { ..out, flips: [6] }] },  // Its wait has no start.
   ]
 
   frame = each(0, 1)

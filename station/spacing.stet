@@ -21,12 +21,12 @@ pub fn Station.frames_until_change(self) -> Int {
 
 // The set as all the bookings leave it.
 fn Station.last_schedule(self) -> read Schedule {
-  if @spent < @bookings.size { @bookings[@bookings.size - 1].schedule } else { @schedule }
+  if @spent < @changes.size { @changes[@changes.size - 1].schedule } else { @schedule }
 }
 
 // The first frame of that set.
 fn Station.last_change(self) -> Frame {
-  if @spent < @bookings.size { @bookings[@bookings.size - 1].frame } else { @changed_at }
+  if @spent < @changes.size { @changes[@changes.size - 1].frame } else { @changed_at }
 }
 
 // How many of the frames that haven't run a notice has covered.

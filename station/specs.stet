@@ -10,8 +10,8 @@ pub spec fn Station.covers(self, frame: Int) -> Bool {
 // Whether a node is registered in the latest frame, or will be in a later one as things stand.
 pub spec fn Station.has_in(self, node: NodeId, frame: Int) -> Bool {
   if frame < @next_frame { return @schedule.nodes.has(node) != @flips.has(node) }
-  at = @bookings.find_last_where(booking => booking.frame <= frame) else -1
-  if at >= @spent { @bookings[at].schedule.nodes.has(node) } else { @schedule.nodes.has(node) }
+  at = @changes.find_last_where(change => change.frame <= frame) else -1
+  if at >= @spent { @changes[at].schedule.nodes.has(node) } else { @schedule.nodes.has(node) }
 }
 
 // Whether two ascending lists have just the nodes that join at a frame, and those that leave.
@@ -23,17 +23,17 @@ pub spec fn Station.changes_by(self, registered: [NodeId], removed: [NodeId], fr
   }
 }
 
-pub spec fn Station.has_bookings(self) -> Bool { @spent < @bookings.size }
+pub spec fn Station.has_bookings(self) -> Bool { @spent < @changes.size }
 
 // Whether a change that hasn't been brought in is booked for a frame.
 pub spec fn Station.is_booked(self, frame: Int) -> Bool {
-  any at in @spent..@bookings.size { @bookings[at].frame == frame }
+  any at in @spent..@changes.size { @changes[at].frame == frame }
 }
 
 // Whether such a change registers a node, whose wait then starts at 0.
 pub spec fn Station.is_booked_in(self, node: NodeId, frame: Int) -> Bool {
-  any at in @spent..@bookings.size {
-    @bookings[at].frame == frame and @bookings[at].since(node) == frame
+  any at in @spent..@changes.size {
+    @changes[at].frame == frame and @changes[at].since(node) == frame
   }
 }
 
@@ -72,23 +72,23 @@ internal spec fn Station.starts_from(self, start: Start) -> Bool {
 internal spec fn Station.has_covered(self, before: Station, frames: FrameCount) -> Bool {
   @last_covered is some(last)
     and last == max(min(@next_frame + frames, Int.max_value()) - 1, before.last_covered else 0)
-    and @bookings == before.bookings[before.spent..]
+    and @changes == before.changes[before.spent..]
     and @spent == 0
     and identical(self, Station {
       ..before,
       last_covered: @last_covered,
-      bookings: @bookings,
+      changes: @changes,
       spent: 0,
       fingerprint: @fingerprint,
     })
 }
 
-// Whether it differs from another station only in the spent bookings that it has yet to free, and
+// Whether it differs from another station only in the spent changes that it has yet to free, and
 // in having `extra` more changes booked after the other's.
 internal spec fn Station.is_same_as(self, other: Station, extra: Size) -> Bool {
-  @bookings.size - @spent == other.bookings.size - other.spent + extra
-    and (every at in 0..other.bookings.size - other.spent {
-      identical(@bookings[@spent + at], other.bookings[other.spent + at])
+  @changes.size - @spent == other.changes.size - other.spent + extra
+    and (every at in 0..other.changes.size - other.spent {
+      identical(@changes[@spent + at], other.changes[other.spent + at])
     })
-    and identical(self, Station { ..other, bookings: @bookings, spent: @spent })
+    and identical(self, Station { ..other, changes: @changes, spent: @spent })
 }

@@ -1,17 +1,17 @@
-// A change that a station has booked. The frame that brings it in may not allocate, so it holds the
-// station's next lists ready made.
+// A frame's whole change, which is all the bookings for that frame. The frame that brings it in may
+// not allocate, so it holds the station's next lists ready made.
 
 import ./id_lists { ascends, flip_all }
 import ./placement { NodeId }
 import ./rotation { Frame }
 import ./schedule { Schedule }
 
-pub type Booking {
+pub type BookedChange {
   pub readonly frame: Frame,  // The first frame of its set.
   pub readonly schedule: Schedule,
   pub readonly flips: List<NodeId>,  // How that differs from the set of the frame before.
 
-  // By rank, the frame that each node's wait begins with. It's `frame` for a node that the booking
+  // By rank, the frame that each node's wait begins with. It's `frame` for a node that the change
   // registers, and 0 for the others until it's brought in.
   pub readonly waiting_since: List<Frame>,
 }
@@ -24,18 +24,20 @@ pub spec fn since_of(node: NodeId, schedule: Schedule, waiting_since: [Frame]) -
   waiting_since.get(rank) else 0
 }
 
-pub spec fn Booking.since(self, node: NodeId) -> Int { since_of(node, @schedule, @waiting_since) }
+pub spec fn BookedChange.since(self, node: NodeId) -> Int {
+  since_of(node, @schedule, @waiting_since)
+}
 
 // Whether it can be the next change after a set that begins at the frame `began`.
-pub spec fn Booking.follows(self, before: Schedule, began: Frame) -> Bool {
+pub spec fn BookedChange.follows(self, before: Schedule, began: Frame) -> Bool {
   @schedule.has_same_settings(before)
     and @frame > began
     and @frame >= began + before.nodes.size.ceil_div(before.slot_count)
-    and @changes(before)
+    and @leads_on_from(before)
 }
 
 // Whether its flips lead from that set to its own, and it starts the waits of the new nodes.
-pub spec fn Booking.changes(self, before: Schedule) -> Bool {
+pub spec fn BookedChange.leads_on_from(self, before: Schedule) -> Bool {
   every node: NodeId {
     @schedule.nodes.has(node) == (before.nodes.has(node) != @flips.has(node))
       and if @schedule.nodes.has(node) {
@@ -44,12 +46,12 @@ pub spec fn Booking.changes(self, before: Schedule) -> Bool {
   }
 }
 
-pub fn Booking.new(
+pub fn BookedChange.new(
   frame: Frame,
   before: Schedule,
   flips: [NodeId],
   newcomers: [NodeId],
-) -> Booking {
+) -> BookedChange {
   proved require ascends(flips)
 
   claim result.frame == frame and result.flips == flips
@@ -72,11 +74,11 @@ pub fn Booking.new(
     if schedule.rank_of(node) is some(rank) { waiting_since[rank] = frame }
   }
 
-  Booking { frame, schedule, flips, waiting_since }
+  BookedChange { frame, schedule, flips, waiting_since }
 }
 
 // The nodes whose waits it starts, in ascending order.
-pub fn Booking.newcomers(self) -> List<NodeId> {
+pub fn BookedChange.newcomers(self) -> List<NodeId> {
   claim every node: NodeId {
     result.has(node) == (@schedule.nodes.has(node) and @since(node) == @frame)
   }
@@ -90,10 +92,10 @@ pub fn Booking.newcomers(self) -> List<NodeId> {
 }
 
 // Counts the flips that were made before it, for the same frame, as its own.
-pub fn Booking.add_flips(edit self, earlier: [NodeId]) {
+pub fn BookedChange.add_flips(edit self, earlier: [NodeId]) {
   proved require ascends(earlier)
 
-  claim identical(self, Booking { ..old self, flips: @flips })
+  claim identical(self, BookedChange { ..old self, flips: @flips })
   claim every node: NodeId {
     @flips.has(node) == ((old @flips).has(node) != earlier.has(node))
   }
@@ -102,7 +104,7 @@ pub fn Booking.add_flips(edit self, earlier: [NodeId]) {
 }
 
 // Adds one more registration or removal.
-pub fn Booking.flip(edit self, node: NodeId) {
+pub fn BookedChange.flip(edit self, node: NodeId) {
   claim @frame == old @frame and @schedule.has_same_settings(old @schedule)
   claim every other: NodeId {
     @flips.has(other) == ((old @flips).has(other) != (other == node))
@@ -117,7 +119,7 @@ pub fn Booking.flip(edit self, node: NodeId) {
 }
 
 // Removes a node, or registers it with a wait that begins at `frame`. It edits a station's lists or
-// a booking's in place, which for one node is much faster than making them anew.
+// a change's in place, which for one node is much faster than making them anew.
 pub fn flip_node(
   node: NodeId,
   frame: Frame,
@@ -152,7 +154,7 @@ pub fn flip_node(
 }
 
 // Carries over the waits of an earlier set, for the nodes that stay and aren't registered anew.
-pub fn Booking.carry_waits(edit self, before: Schedule, waiting_since: [Frame]) {
+pub fn BookedChange.carry_waits(edit self, before: Schedule, waiting_since: [Frame]) {
   require waiting_since.size == before.nodes.size
   proved require every since in waiting_since { since <= @frame }
 
@@ -181,8 +183,8 @@ pub fn Booking.carry_waits(edit self, before: Schedule, waiting_since: [Frame]) 
   }
 }
 
-// Gives a station its new lists. The booking keeps the old ones, as a frame may not free them.
-pub fn Booking.bring_in(
+// Gives a station its new lists. The change keeps the old ones, as a frame may not free them.
+pub fn BookedChange.bring_in(
   edit self,
   edit schedule: Schedule,
   edit flips: List<NodeId>,
