@@ -9,10 +9,10 @@ part proofs/proved
 import ./follower { Follower, Heard }
 import ./notice
 import ./placement { NodeId }
-import ./rotation { Frame }
+import ./rotation { Frame, FrameCount }
 import ./save
 import ./schedule { Assignment, Key, Schedule }
-import ./station { FrameCount, Station, TooEarly, run_begins, run_goes_on, runs_agree }
+import ./station { Station, TooEarly, run_begins, run_goes_on, runs_agree }
 
 // One end of the link, after any history at all.
 pub data End { schedule: Schedule, assignment: Assignment }

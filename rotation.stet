@@ -9,6 +9,7 @@
 part proofs/rotation
 
 pub type Frame = Int where it >= 0
+pub type FrameCount = Int where it >= 1
 pub type SlotCount = Size where it >= 1
 
 // The limit is that of any list's size.

@@ -2,9 +2,8 @@
 
 import bytes { Bytes }
 import ./placement { NodeId }
-import ./rotation { Frame }
+import ./rotation { Frame, FrameCount }
 import ./schedule { Schedule }
-import ./station { FrameCount }
 
 // It has no assignment, as that would give slots away. The fields are as in a station.
 pub data Save {

@@ -9,7 +9,7 @@ import ./booked_change { BookedChange, flip_node, since_of }
 import ./id_lists { ascends, flip, flip_all, is_ascending }
 import ./notice { Change, Notice, Start, flips_at }
 import ./placement { NodeId }
-import ./rotation { Frame, SlotCount }
+import ./rotation { Frame, FrameCount, SlotCount }
 import ./save { InvalidSave, Save, SavedChange }
 import ./schedule { Assignment, Key, RosterError, Schedule, history_leaves_no_trace }
 
@@ -89,8 +89,6 @@ pub type Station {
   }
 
 pub data Wait { node: NodeId, frames: Int }
-
-pub type FrameCount = Int where it >= 1
 
 // A new station knows of no earlier promise, so one that restarts should use `resume`. If it can't,
 // it must still carry on from the frame number that its nodes have reached.

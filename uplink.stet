@@ -20,7 +20,7 @@ pub type Assignment = schedule.Assignment
 pub type Cancelled = station.Cancelled
 pub type Follower = follower.Follower
 pub type Frame = rotation.Frame
-pub type FrameCount = station.FrameCount
+pub type FrameCount = rotation.FrameCount
 pub type Heard = follower.Heard
 pub type Invalid = notice.Invalid
 pub type InvalidSave = save.InvalidSave
