@@ -2,7 +2,7 @@
 
 part proofs/notice
 
-import ./id_lists { ascends }
+import ./id_lists { ascends, is_ascending }
 import ./placement { NodeId }
 import ./rotation { Frame }
 import ./schedule { Schedule }
@@ -155,9 +155,6 @@ fn ids_at(words: [u64], at: Size) -> List<NodeId>? {
   rest = words[at + 1..]
   if count > u64(rest.size) { return none }
   ids = rest[..Int(count)]
-  for i in 1..ids.size {
-    if ids[i - 1] >= ids[i] { return none }
-  }
-
+  if not is_ascending(ids) { return none }
   copy ids
 }

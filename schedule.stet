@@ -174,22 +174,32 @@ fn Schedule.draw(self, node: NodeId, frame: Frame) -> u64 {
   siphash.siphash(@key, message)
 }
 
-// The hash that notices use. Its message is longer than any preference's or draw's, so it says
-// nothing about those.
+// Starts a message for the hashes that notices and saves use, with room for `size` more bytes. It's
+// longer than any preference's or draw's, so its hash says nothing about those.
+fn Schedule.start_message(self, label: Str, size: Size) -> List<u8> {
+  require label.size == 16
+
+  var message = List<u8>()
+  message.reserve_exact(24 + size)
+  message.extend(label)
+  message.put_le64(u64(@slot_count))
+  message
+}
+
 internal fn Schedule.hash_words(self, label: Str, words: [u64]) -> u64 {
   require label.size == 16
 
-  var message = copy label.bytes
-  message.put_le64(u64(@slot_count))
+  var message = @start_message(label, 8 * words.size)
   message.put_le64s(words, word => word)
   siphash.siphash(@key, message)
 }
 
-// The same, for saves.
 internal fn Schedule.hash_bytes(self, label: Str, bytes: [u8]) -> u64 {
   require label.size == 16
 
-  siphash.siphash(@key, concat([label, u64(@slot_count).le_bytes(), bytes]))
+  var message = @start_message(label, bytes.size)
+  message.extend(bytes)
+  siphash.siphash(@key, message)
 }
 
 internal fn Schedule.rotation(self) -> Rotation {
