@@ -59,24 +59,7 @@ pub fn Station.advance(edit self) -> Frame fails OutOfFrames {
   frame = @next_frame
   if frame == Int.max_value() { fail OutOfFrames {} }
   @schedule.assign(frame, edit @assignment)
-  restart_waits(@schedule.rotation(), frame, edit @waiting_since)
-  @next_frame = frame + 1
-  if not @flips.is_empty() {
-    @flips.clear()
-    @fingerprint = none
-  }
-
-  if edit @changes.get(@spent) is some(change) and change.frame == @next_frame {
-    prove every since in @waiting_since { since > @changed_at }
-    change.bring_in(edit @schedule, edit @flips, edit @waiting_since)
-    prove every rank, since in @waiting_since {
-      @schedule.nodes.has(@schedule.nodes[rank]) and since > @changed_at
-    }
-
-    @changed_at = @next_frame
-    @spent += 1
-  }
-
+  @move_to(frame + 1)
   frame
 }
 
@@ -98,7 +81,7 @@ fn Station.skip_to(edit self, frame: Frame) {
     decreases frame - @next_frame
 
     spec before = self
-    @skip_within_set(min(frame, @changes.get(@spent)?.frame else frame))
+    @move_to(min(frame, @changes.get(@spent)?.frame else frame))
     prove every start: Station {
       if before.has_run_from(start) { @has_run_from(start) }
     } by {
@@ -107,15 +90,21 @@ fn Station.skip_to(edit self, frame: Frame) {
   }
 }
 
-// The same, up to a frame that's no later than the next change.
-fn Station.skip_within_set(edit self, frame: Frame) {
+// Counts the frames before `frame` as run, and brings in any change that's booked for it. It can go
+// no further than the next change.
+fn Station.move_to(edit self, frame: Frame) {
   proved require frame > @next_frame
   proved require @spent == @changes.size or frame <= @changes[@spent].frame
 
   claim @next_frame == frame and @is_step_from(old self)
   claim identical(@assignment, old @assignment)
 
-  skip_waits(@schedule.rotation(), @next_frame, frame, edit @waiting_since)
+  if frame == @next_frame + 1 {
+    restart_waits(@schedule.rotation(), @next_frame, edit @waiting_since)
+  } else {
+    skip_waits(@schedule.rotation(), @next_frame, frame, edit @waiting_since)
+  }
+
   @next_frame = frame
   if not @flips.is_empty() {
     @flips.clear()
@@ -130,6 +119,7 @@ fn Station.skip_within_set(edit self, frame: Frame) {
   }
 }
 
+// Restarts the waits of the nodes that have a turn in a frame, and touches no other node.
 fn restart_waits(turns: rotation.Rotation, frame: Frame, edit waiting_since: [Frame]) {
   require waiting_since.size == turns.nodes, frame < Int.max_value()
 
@@ -158,7 +148,7 @@ fn restart_waits(turns: rotation.Rotation, frame: Frame, edit waiting_since: [Fr
   }
 }
 
-// Restarts the waits of the nodes that have a turn in the frames `first..end`.
+// The same for the frames `first..end`, in one pass over all the nodes.
 fn skip_waits(turns: rotation.Rotation, first: Frame, end: Frame, edit waiting_since: [Frame]) {
   require waiting_since.size == turns.nodes
 
