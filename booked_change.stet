@@ -24,6 +24,14 @@ pub spec fn since_of(node: NodeId, schedule: Schedule, waiting_since: [Frame]) -
   waiting_since.get(rank) else 0
 }
 
+// Whether, of the nodes that a set has once some ids are flipped, a list has just those that came
+// in.
+pub spec fn names_newcomers(newcomers: [NodeId], before: Schedule, ids: [NodeId]) -> Bool {
+  every node: NodeId {
+    if before.nodes.has(node) != ids.has(node) { newcomers.has(node) == ids.has(node) }
+  }
+}
+
 pub spec fn BookedChange.since(self, node: NodeId) -> Int {
   since_of(node, @schedule, @waiting_since)
 }
@@ -91,70 +99,25 @@ pub fn BookedChange.newcomers(self) -> List<NodeId> {
   newcomers
 }
 
-// Counts the flips that were made before it, for the same frame, as its own.
-pub fn BookedChange.add_flips(edit self, earlier: [NodeId]) {
-  proved require ascends(earlier)
+// Takes in another booking, as `flip_nodes` does.
+pub fn BookedChange.add(edit self, ids: [NodeId], newcomers: [NodeId]) {
+  proved require ascends(ids), names_newcomers(newcomers, @schedule, ids)
 
-  claim identical(self, BookedChange { ..old self, flips: @flips })
-  claim every node: NodeId {
-    @flips.has(node) == ((old @flips).has(node) != earlier.has(node))
-  }
-
-  @flips = flip_all(earlier, @flips)
-}
-
-// Adds one more registration or removal.
-pub fn BookedChange.flip(edit self, node: NodeId) {
   claim @frame == old @frame and @schedule.has_same_settings(old @schedule)
-  claim every other: NodeId {
-    @flips.has(other) == ((old @flips).has(other) != (other == node))
-      and @schedule.nodes.has(other) == ((old @schedule.nodes).has(other) != (other == node))
+  claim every node: NodeId {
+    @flips.has(node) == ((old @flips).has(node) != ids.has(node))
+      and @schedule.nodes.has(node) == ((old @schedule.nodes).has(node) != ids.has(node))
   }
 
-  claim every other in @schedule.nodes {
-    @since(other) == if other == node { @frame } else { (old self).since(other) }
+  claim every node in @schedule.nodes {
+    @since(node) == if ids.has(node) { @frame } else { (old self).since(node) }
   }
 
-  flip_node(node, @frame, edit @schedule, edit @flips, edit @waiting_since)
-}
-
-// Removes a node, or registers it with a wait that begins at `frame`. It edits a station's lists or
-// a change's in place, which for one node is much faster than making them anew.
-pub fn flip_node(
-  node: NodeId,
-  frame: Frame,
-  edit schedule: Schedule,
-  edit flips: List<NodeId>,
-  edit waiting_since: List<Frame>,
-) {
-  require waiting_since.size == schedule.nodes.size
-  proved require ascends(flips)
-
-  claim schedule.has_same_settings(old schedule) and ascends(flips)
-  claim every other: NodeId {
-    flips.has(other) == ((old flips).has(other) != (other == node))
-      and schedule.nodes.has(other) == ((old schedule.nodes).has(other) != (other == node))
-  }
-
-  claim waiting_since.size == schedule.nodes.size
-  claim every rank, since in waiting_since {
-    other = schedule.nodes[rank]
-    since == if other == node { frame } else { since_of(other, old schedule, old waiting_since) }
-  }
-
-  if schedule.rank_of(node) is some(rank) {
-    schedule.remove(node) catch _ { never }
-    _ = waiting_since.remove(rank)
-  } else {
-    schedule.register(node) catch _ { never }
-    waiting_since.insert(schedule.rank_of(node) else never, frame)
-  }
-
-  id_lists.flip(edit flips, node)
+  flip_nodes(ids, newcomers, @frame, edit @schedule, edit @flips, edit @waiting_since)
 }
 
 // Carries over the waits of an earlier set, for the nodes that stay and aren't registered anew.
-pub fn BookedChange.carry_waits(edit self, before: Schedule, waiting_since: [Frame]) {
+fn BookedChange.carry_waits(edit self, before: Schedule, waiting_since: [Frame]) {
   require waiting_since.size == before.nodes.size
   proved require every since in waiting_since { since <= @frame }
 
@@ -206,4 +169,55 @@ pub fn BookedChange.bring_in(
   swap(edit @schedule, edit schedule)
   swap(edit @flips, edit flips)
   swap(edit @waiting_since, edit waiting_since)
+}
+
+// Counts the flips that were made before it, for the same frame, as its own.
+fn BookedChange.add_flips(edit self, earlier: [NodeId]) {
+  proved require ascends(earlier)
+
+  claim identical(self, BookedChange { ..old self, flips: @flips })
+  claim every node: NodeId {
+    @flips.has(node) == ((old @flips).has(node) != earlier.has(node))
+  }
+
+  @flips = flip_all(earlier, @flips)
+}
+
+// Flips some ids in a station's three lists, or in a booked change's. The waits of those that come
+// in begin at `frame`. The caller names those in `newcomers`, which saves a search for the others.
+pub fn flip_nodes(
+  ids: [NodeId],
+  newcomers: [NodeId],
+  frame: Frame,
+  edit schedule: Schedule,
+  edit flips: List<NodeId>,
+  edit waiting_since: List<Frame>,
+) {
+  require waiting_since.size == schedule.nodes.size
+  proved require ascends(ids), names_newcomers(newcomers, schedule, ids)
+  proved require ascends(flips), every since in waiting_since { since <= frame }
+
+  claim schedule.has_same_settings(old schedule) and ascends(flips)
+  claim every node: NodeId {
+    flips.has(node) == ((old flips).has(node) != ids.has(node))
+      and schedule.nodes.has(node) == ((old schedule.nodes).has(node) != ids.has(node))
+  }
+
+  claim waiting_since.size == schedule.nodes.size
+  claim every rank, since in waiting_since {
+    node = schedule.nodes[rank]
+    since == if ids.has(node) { frame } else { since_of(node, old schedule, old waiting_since) }
+  }
+
+  // For one id, editing the lists in place is much faster than making them anew.
+  if ids is [node] {
+    rank = schedule.flip(node)
+    has_joined = schedule.nodes.size > waiting_since.size
+    if has_joined { waiting_since.insert(rank, frame) } else { _ = waiting_since.remove(rank) }
+    _ = id_lists.flip(edit flips, node)
+  } else {
+    var change = BookedChange(frame, schedule, ids, newcomers)
+    change.add_flips(flips)
+    change.bring_in(edit schedule, edit flips, edit waiting_since)
+  }
 }

@@ -50,12 +50,21 @@ pub fn flip_all(ids: [NodeId], flips: [NodeId]) -> List<NodeId> {
   merged
 }
 
-pub fn flip(edit ids: List<NodeId>, node: NodeId) {
+// Returns the position at which it put the id in, or took it out.
+pub fn flip(edit ids: List<NodeId>, node: NodeId) -> Size {
   proved require ascends(ids)
 
   claim ascends(ids)
   claim every other: NodeId { ids.has(other) == ((old ids).has(other) != (other == node)) }
+  claim if (old ids).has(node) {
+    result < (old ids).size
+      and (old ids)[result] == node
+      and ids == (old ids)[..result] + (old ids)[result + 1..]
+  } else {
+    result <= (old ids).size and ids == (old ids)[..result] + [node] + (old ids)[result..]
+  }
 
   at = ids.partition_point(other => other < node)
   if ids.get(at) == node { _ = ids.remove(at) } else { ids.insert(at, node) }
+  at
 }

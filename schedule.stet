@@ -67,6 +67,10 @@ pub fn Schedule.remove(edit self, node: NodeId) fails RosterError {
   _ = @nodes.remove(rank)
 }
 
+// Removes a node if it's registered, and otherwise registers it. Returns the rank that it had or
+// has.
+internal fn Schedule.flip(edit self, node: NodeId) -> Size { id_lists.flip(edit @nodes, node) }
+
 // Whether some nodes can be registered, and then some removed.
 pub spec fn Schedule.allows(self, register: [NodeId], remove: [NodeId]) -> Bool {
   register.all_distinct(node => node)

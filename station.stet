@@ -5,8 +5,8 @@ part station/cancelling, station/changes, station/frames, station/notices, stati
 part station/spacing, station/specs
 part proofs/restart, proofs/station
 
-import ./booked_change { BookedChange, flip_node, since_of }
-import ./id_lists { ascends, flip, flip_all, is_ascending }
+import ./booked_change { BookedChange, flip_nodes, names_newcomers, since_of }
+import ./id_lists { ascends, flip_all, is_ascending }
 import ./notice { Change, Notice, Start, flips_at }
 import ./placement { NodeId }
 import ./rotation { Frame, FrameCount, SlotCount }

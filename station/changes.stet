@@ -28,11 +28,7 @@ pub fn Station.register(edit self, node: NodeId) fails RosterError | TooSoon {
 
   if @schedule.rank_of(node) is not none { fail RosterError.already_registered(node) }
   @refuse_if_too_soon()
-  @schedule.register(node)
-  rank = @schedule.rank_of(node) else never
-  @waiting_since.insert(rank, @next_frame)
-  flip(edit @flips, node)
-  @changed_at = @next_frame
+  @change_now([node], newcomers: [node])
 }
 
 // Removes a node from the next frame on.
@@ -50,12 +46,9 @@ pub fn Station.remove(edit self, node: NodeId) fails RosterError | TooSoon {
     other == node or @waiting_time(other) == (old self).waiting_time(other)
   }
 
-  rank = @schedule.rank_of(node) else fail RosterError.not_registered(node)
+  if @schedule.rank_of(node) is none { fail RosterError.not_registered(node) }
   @refuse_if_too_soon()
-  @schedule.remove(node)
-  _ = @waiting_since.remove(rank)
-  flip(edit @flips, node)
-  @changed_at = @next_frame
+  @change_now([node], newcomers: [])
 }
 
 fn Station.refuse_if_too_soon(self) fails TooSoon {
@@ -123,39 +116,29 @@ pub fn Station.book(edit self, register: [NodeId] = [], remove: [NodeId] = []) -
   if register.is_empty() and remove.is_empty() { return frame }
 
   @free_spent_changes()
-
-  // Only the first booking for a later frame has to copy the set, if ids come one at a time.
-  if register.size + remove.size == 1 {
-    if frame == @next_frame {
-      flip_node(flips[0], frame, edit @schedule, edit @flips, edit @waiting_since)
-      @changed_at = frame
-      return frame
-    }
-
-    if edit @changes.last() is some(earlier) and earlier.frame == frame {
-      earlier.flip(flips[0])
-      return frame
-    }
-  }
-
-  var change = BookedChange(frame, @last_schedule(), flips, newcomers: register)
   if frame == @next_frame {
-    change.add_flips(@flips)
-    change.bring_in(edit @schedule, edit @flips, edit @waiting_since)
-    @changed_at = frame
-
-    // So the set that a notice starts from is the same, and its fingerprint is still good.
-    prove every node: NodeId {
-      (@schedule.nodes.has(node) != @flips.has(node))
-        == ((old @schedule.nodes).has(node) != (old @flips).has(node))
-    }
-  } else if edit @changes.last() is some(earlier) and earlier.frame == frame {
-    change.add_flips(earlier.flips)
-    change.carry_waits(earlier.schedule, earlier.waiting_since)
-    earlier = change
+    @change_now(flips, newcomers: register)
+  } else if edit @changes.last() is some(change) and change.frame == frame {
+    change.add(flips, newcomers: register)
   } else {
-    @changes.push(change)
+    // The first booking for a later frame copies the set, so that the frame needn't.
+    @changes.push(BookedChange(frame, @last_schedule(), flips, newcomers: register))
   }
 
   frame
+}
+
+// Flips some ids from the next frame on.
+fn Station.change_now(edit self, ids: [NodeId], newcomers: [NodeId]) {
+  proved require @frames_until_change() == 0
+  proved require ascends(ids), names_newcomers(newcomers, @schedule, ids)
+
+  flip_nodes(ids, newcomers, @next_frame, edit @schedule, edit @flips, edit @waiting_since)
+  @changed_at = @next_frame
+
+  // So the set that a notice starts from is the same, and its fingerprint is still good.
+  prove every node: NodeId {
+    (@schedule.nodes.has(node) != @flips.has(node))
+      == ((old @schedule.nodes).has(node) != (old @flips).has(node))
+  }
 }
