@@ -96,12 +96,12 @@ pub fn cancelling_undoes(edit station: Station, bookings: [(List<NodeId>, List<N
   proved require 0 < station.frames_until_change() < Int.max_value() - station.next_frame
   proved require not station.is_booked(station.next_frame + station.frames_until_change())
 
-  claim station.is_same_as(old station, extra: 0)
+  claim station.has_same_state_as(old station, extra_changes: 0)
 
   frame = station.next_frame + station.frames_until_change()
   for (register, remove) in bookings {
     invariant station.next_frame + station.frames_until_change() == frame
-    invariant station.is_same_as(old station, if station.is_booked(frame) { 1 } else { 0 })
+    invariant station.has_same_state_as(old station, if station.is_booked(frame) { 1 } else { 0 })
 
     _ = station.book(register, remove) catch _ {}
   }
@@ -132,7 +132,7 @@ pub fn resumes_as_if_it_ran(edit station: Station, key: Key, frame: Frame) -> Pr
   }
 
   proof runs_agree(old station, resumed, station)
-  proof_only(resumed.goes_on_as(station))
+  proof_only(resumed.has_same_future_as(station))
 }
 
 // The most frames that the present set can add to a wait.

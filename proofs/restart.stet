@@ -138,24 +138,10 @@ internal proof fn run_goes_on(start: Station, before: Station, after: Station) {
   }
 }
 
-// Whether two stations differ only in their latest assignment, in the spent changes that they have
-// yet to free, and in whether they have worked out the fingerprint. No later call depends on those.
-internal spec fn Station.goes_on_as(self, other: Station) -> Bool {
-  identical(@schedule, other.schedule)
-    and @next_frame == other.next_frame
-    and @changed_at == other.changed_at
-    and @last_covered == other.last_covered
-    and @longest_cover == other.longest_cover
-    and @waiting_since == other.waiting_since
-    and @flips == other.flips
-    and @changes.size - @spent == other.changes.size - other.spent
-    and @awaits_rest_of(other)
-}
-
 internal proof fn runs_agree(start: Station, a: Station, b: Station) {
   require a.has_run_from(start), b.has_run_from(start), a.next_frame == b.next_frame
 
-  claim a.goes_on_as(b)
+  claim a.has_same_future_as(b)
 }
 
 // A station's claims about its waiting changes.

@@ -83,12 +83,26 @@ internal spec fn Station.has_covered(self, before: Station, frames: FrameCount) 
     })
 }
 
-// Whether it differs from another station only in the spent changes that it has yet to free, and
-// in having `extra` more changes booked after the other's.
-internal spec fn Station.is_same_as(self, other: Station, extra: Size) -> Bool {
-  @changes.size - @spent == other.changes.size - other.spent + extra
+// Whether it's another station field for field, apart from the spent changes that each has yet to
+// free, and some extra changes that are booked after the other's.
+internal spec fn Station.has_same_state_as(self, other: Station, extra_changes: Size) -> Bool {
+  @changes.size - @spent == other.changes.size - other.spent + extra_changes
     and (every at in 0..other.changes.size - other.spent {
       identical(@changes[@spent + at], other.changes[other.spent + at])
     })
     and identical(self, Station { ..other, changes: @changes, spent: @spent })
+}
+
+// This says less. The two may also differ in their latest assignment, and in whether they have
+// worked out the fingerprint, since no later call depends on those.
+internal spec fn Station.has_same_future_as(self, other: Station) -> Bool {
+  identical(@schedule, other.schedule)
+    and @next_frame == other.next_frame
+    and @changed_at == other.changed_at
+    and @last_covered == other.last_covered
+    and @longest_cover == other.longest_cover
+    and @waiting_since == other.waiting_since
+    and @flips == other.flips
+    and @changes.size - @spent == other.changes.size - other.spent
+    and @awaits_rest_of(other)
 }
