@@ -14,10 +14,43 @@ import ./save
 import ./schedule { Assignment, Key, Schedule }
 import ./station { Station, TooEarly, run_begins, run_goes_on, runs_agree }
 
+// Anything that an operator can ask of a station.
+pub type Request =
+  | register(NodeId)
+  | remove(NodeId)
+  | book(List<NodeId>, List<NodeId>)
+  | cancel(Frame)
+  | short_notice(FrameCount)
+  | full_notice(FrameCount)
+  | advance
+
+fn ask(edit station: Station, request: Request) {
+  // A wait goes on from where it began, or starts afresh.
+  claim every node: NodeId {
+    if station.waiting_time(node) is some(frames) and frames > 0 {
+      (old station).waiting_time(node) is some(before)
+        and station.next_frame - frames == old station.next_frame - before
+    }
+  }
+
+  match request {
+    :register(node) => station.register(node) catch _ {}
+    :remove(node) => station.remove(node) catch _ {}
+    :book(register, remove) => _ = station.book(register, remove) catch _ {}
+    :cancel(frame) => _ = station.cancel(frame) catch _ {}
+    :short_notice(frames) => _ = station.short_notice(frames) catch _ {}
+    :full_notice(frames) => _ = station.full_notice(frames) catch _ {}
+    :advance => _ = station.advance() catch _ {}
+  }
+}
+
+// Ends that have the same set agree.
+
 // One end of the link, after any history at all.
 pub data End { schedule: Schedule, assignment: Assignment }
   where assignment.owners.size == schedule.slot_count
 
+// Whatever they did before, they work out the same frame.
 pub fn ends_agree(edit a: End, edit b: End, frame: Frame) {
   proved require a.schedule.is_same_network(b.schedule)
 
@@ -26,6 +59,16 @@ pub fn ends_agree(edit a: End, edit b: End, frame: Frame) {
   proof schedule.history_leaves_no_trace(a.schedule, b.schedule)
   a.schedule.assign(frame, edit a.assignment)
   b.schedule.assign(frame, edit b.assignment)
+}
+
+// Two nodes that each work out their own slot never transmit over each other.
+pub fn collide(edit a: End, a_id: NodeId, edit b: End, b_id: NodeId, frame: Frame) -> Bool {
+  proved require a.schedule.is_same_network(b.schedule), a_id != b_id
+
+  claim not result
+
+  ends_agree(edit a, edit b, frame)
+  a.assignment.slot_of(a_id) is some(slot) and b.assignment.slot_of(b_id) == slot
 }
 
 pub type Step = register(NodeId) | remove(NodeId) | advance
@@ -61,35 +104,119 @@ pub fn keeps_in_step(edit station: Station, edit end: End, steps: [Step]) -> Boo
   true
 }
 
-// Anything that an operator can ask of a station.
-pub type Request =
-  | register(NodeId)
-  | remove(NodeId)
-  | book(List<NodeId>, List<NodeId>)
-  | cancel(Frame)
-  | short_notice(FrameCount)
-  | full_notice(FrameCount)
-  | advance
+// No node waits too long.
 
-fn ask(edit station: Station, request: Request) {
-  // A wait goes on from where it began, or starts afresh.
-  claim every node: NodeId {
-    if station.waiting_time(node) is some(frames) and frames > 0 {
-      (old station).waiting_time(node) is some(before)
-        and station.next_frame - frames == old station.next_frame - before
-    }
+// Wherever it starts, a run of nodes / slots frames, rounded up, has a slot for each node.
+pub fn is_served_in_time(edit end: End, node: NodeId, start: Frame) -> Bool {
+  require start <= Int.max_value() - end.schedule.nodes.size
+
+  claim result == end.schedule.nodes.has(node)
+
+  bound = end.schedule.nodes.size.ceil_div(end.schedule.slot_count)
+  for frame in start..start + bound {
+    invariant if end.schedule.nodes.has(node) { end.schedule.waited(node, frame) >= frame - start }
+
+    end.schedule.assign(frame, edit end.assignment)
+
+    // A slot shows that it's the node's turn, which only a registered node has.
+    prove (end.assignment.slot_of(node) is not none) == end.assignment.owners.has(node)
+    prove end.assignment.owners.has(node) == end.schedule.has_turn(node, frame)
+    if end.assignment.slot_of(node) is not none { return true }
   }
 
-  match request {
-    :register(node) => station.register(node) catch _ {}
-    :remove(node) => station.remove(node) catch _ {}
-    :book(register, remove) => _ = station.book(register, remove) catch _ {}
-    :cancel(frame) => _ = station.cancel(frame) catch _ {}
-    :short_notice(frames) => _ = station.short_notice(frames) catch _ {}
-    :full_notice(frames) => _ = station.full_notice(frames) catch _ {}
-    :advance => _ = station.advance() catch _ {}
-  }
+  false
 }
+
+// The most frames that the present set can add to a wait.
+spec fn longest_wait(station: Station) -> Int {
+  max(station.schedule.nodes.size.ceil_div(station.schedule.slot_count) - 1, 0)
+}
+
+// Whatever an operator asks of a station, a node's wait goes back no further than the set before
+// the present one, and is at most (old bound - 1) + (new bound - 1) frames.
+pub fn waits_span_one_change(
+  take network: Schedule,
+  first_frame: Frame,
+  requests: [Request],
+  node: NodeId,
+) -> ProofOnly<Bool> {
+  claim result
+
+  var station = Station(network, first_frame)
+  spec var old_set_began = first_frame
+  spec var old_longest_wait = 0
+  for request in requests {
+    invariant old_longest_wait >= 0 and old_set_began <= station.changed_at
+    invariant if station.waiting_time(node) is some(frames) {
+      station.next_frame - frames >= max(old_set_began, station.changed_at - old_longest_wait)
+    }
+
+    spec before = station
+    ask(edit station, request)
+    spec is_new_set = station.changed_at != before.changed_at
+    spec old_set_began = if is_new_set { before.changed_at } else { old_set_began }
+    spec old_longest_wait = if is_new_set { longest_wait(before) } else { old_longest_wait }
+  }
+
+  frames = station.waiting_time(node) else 0
+  proof_only(
+    station.next_frame - frames >= old_set_began
+      and frames <= old_longest_wait + longest_wait(station)
+  )
+}
+
+// The frames from one change of the set to the next. Any schedule may follow any other, so a change
+// can be any number of registrations and removals that are made between the same two frames.
+pub data Spell { schedule: Schedule, frames: Size }
+
+spec fn Spell.bound(self) -> Int { @schedule.nodes.size.ceil_div(@schedule.slot_count) }
+
+// Counts the frames that a node sits out from `start` on, while the set changes around it.
+// `waits_span_one_change` relies on a station's spacing rule. This covers the changes that escape
+// that rule: those of a plain schedule, and those that are made by starting a new station.
+pub fn wait_through(spells: [Spell], node: NodeId, start: Frame) -> Int {
+  require spells.all(spell => spell.schedule.nodes.has(node))
+  require spells.sum(spell => spell.frames) <= Int.max_value() - start
+
+  // Each set adds less than its own bound to the wait.
+  claim result <= spells.sum(spell => spell.bound() - 1)
+
+  // If the next set stands for as long as its bound, the wait ends there, whatever comes after.
+  claim if spells.size >= 2 and spells[1].frames >= spells[1].bound() {
+    result <= (spells[0].bound() - 1) + (spells[1].bound() - 1)
+  }
+
+  var missed = 0
+  for at, spell in spells {
+    invariant 0 <= missed <= spells[..at].sum(done => done.bound() - 1)
+    invariant every done in spells[..at] { done.frames < done.bound() }
+
+    frames = wait_within(spell, node, start + missed)
+    missed += frames
+    if frames < spell.frames { break }
+  }
+
+  missed
+}
+
+fn wait_within(spell: Spell, node: NodeId, start: Frame) -> Int {
+  require spell.schedule.nodes.has(node), spell.frames <= Int.max_value() - start
+
+  claim 0 <= result <= spell.frames and result < spell.bound()
+
+  // Only a slot stops the count early.
+  claim result == spell.frames or spell.schedule.has_turn(node, start + result)
+
+  for missed in 0..spell.frames {
+    invariant spell.schedule.waited(node, start + missed) >= missed
+
+    if spell.schedule.owners_of(start + missed).has(node) { return missed }
+  }
+
+  spell.frames
+}
+
+// Cancellations and restarts leave no trace.
 
 // Bookings that make a new change, and are then cancelled, leave a station as it was.
 pub fn cancelling_undoes(edit station: Station, bookings: [(List<NodeId>, List<NodeId>)]) {
@@ -135,43 +262,7 @@ pub fn resumes_as_if_it_ran(edit station: Station, key: Key, frame: Frame) -> Pr
   proof_only(resumed.has_same_future_as(station))
 }
 
-// The most frames that the present set can add to a wait.
-spec fn longest_wait(station: Station) -> Int {
-  max(station.schedule.nodes.size.ceil_div(station.schedule.slot_count) - 1, 0)
-}
-
-// Whatever an operator asks of a station, a node's wait goes back no further than the set before
-// the present one, and is at most (old bound - 1) + (new bound - 1) frames.
-pub fn waits_span_one_change(
-  take network: Schedule,
-  first_frame: Frame,
-  requests: [Request],
-  node: NodeId,
-) -> ProofOnly<Bool> {
-  claim result
-
-  var station = Station(network, first_frame)
-  spec var old_set_began = first_frame
-  spec var old_longest_wait = 0
-  for request in requests {
-    invariant old_longest_wait >= 0 and old_set_began <= station.changed_at
-    invariant if station.waiting_time(node) is some(frames) {
-      station.next_frame - frames >= max(old_set_began, station.changed_at - old_longest_wait)
-    }
-
-    spec before = station
-    ask(edit station, request)
-    spec is_new_set = station.changed_at != before.changed_at
-    spec old_set_began = if is_new_set { before.changed_at } else { old_set_began }
-    spec old_longest_wait = if is_new_set { longest_wait(before) } else { old_longest_wait }
-  }
-
-  frames = station.waiting_time(node) else 0
-  proof_only(
-    station.next_frame - frames >= old_set_began
-      and frames <= old_longest_wait + longest_wait(station)
-  )
-}
+// Followers agree with their station.
 
 // Whether a follower's sets are the station's, from the latest frame to the end of its own cover.
 spec fn tracks(follower: Follower, station: Station) -> Bool {
@@ -293,84 +384,4 @@ pub fn stays_in_step(edit station: Station, key: Key, frames: FrameCount, events
       }
     }
   }
-}
-
-// Two nodes that each work out their own slot never transmit over each other.
-pub fn collide(edit a: End, a_id: NodeId, edit b: End, b_id: NodeId, frame: Frame) -> Bool {
-  proved require a.schedule.is_same_network(b.schedule), a_id != b_id
-
-  claim not result
-
-  ends_agree(edit a, edit b, frame)
-  a.assignment.slot_of(a_id) is some(slot) and b.assignment.slot_of(b_id) == slot
-}
-
-// Wherever it starts, a run of nodes / slots frames, rounded up, has a slot for each node.
-pub fn is_served_in_time(edit end: End, node: NodeId, start: Frame) -> Bool {
-  require start <= Int.max_value() - end.schedule.nodes.size
-
-  claim result == end.schedule.nodes.has(node)
-
-  bound = end.schedule.nodes.size.ceil_div(end.schedule.slot_count)
-  for frame in start..start + bound {
-    invariant if end.schedule.nodes.has(node) { end.schedule.waited(node, frame) >= frame - start }
-
-    end.schedule.assign(frame, edit end.assignment)
-
-    // A slot shows that it's the node's turn, which only a registered node has.
-    prove (end.assignment.slot_of(node) is not none) == end.assignment.owners.has(node)
-    prove end.assignment.owners.has(node) == end.schedule.has_turn(node, frame)
-    if end.assignment.slot_of(node) is not none { return true }
-  }
-
-  false
-}
-
-// The frames from one change of the set to the next. Any schedule may follow any other, so a change
-// can be any number of registrations and removals that are made between the same two frames.
-pub data Spell { schedule: Schedule, frames: Size }
-
-spec fn Spell.bound(self) -> Int { @schedule.nodes.size.ceil_div(@schedule.slot_count) }
-
-// Counts the frames that a node sits out from `start` on, while the set changes around it.
-pub fn wait_through(spells: [Spell], node: NodeId, start: Frame) -> Int {
-  require spells.all(spell => spell.schedule.nodes.has(node))
-  require spells.sum(spell => spell.frames) <= Int.max_value() - start
-
-  // Each set adds less than its own bound to the wait.
-  claim result <= spells.sum(spell => spell.bound() - 1)
-
-  // If the next set stands for as long as its bound, the wait ends there, whatever comes after.
-  claim if spells.size >= 2 and spells[1].frames >= spells[1].bound() {
-    result <= (spells[0].bound() - 1) + (spells[1].bound() - 1)
-  }
-
-  var missed = 0
-  for at, spell in spells {
-    invariant 0 <= missed <= spells[..at].sum(done => done.bound() - 1)
-    invariant every done in spells[..at] { done.frames < done.bound() }
-
-    frames = wait_within(spell, node, start + missed)
-    missed += frames
-    if frames < spell.frames { break }
-  }
-
-  missed
-}
-
-fn wait_within(spell: Spell, node: NodeId, start: Frame) -> Int {
-  require spell.schedule.nodes.has(node), spell.frames <= Int.max_value() - start
-
-  claim 0 <= result <= spell.frames and result < spell.bound()
-
-  // Only a slot stops the count early.
-  claim result == spell.frames or spell.schedule.has_turn(node, start + result)
-
-  for missed in 0..spell.frames {
-    invariant spell.schedule.waited(node, start + missed) >= missed
-
-    if spell.schedule.owners_of(start + missed).has(node) { return missed }
-  }
-
-  spell.frames
 }
