@@ -71,19 +71,17 @@ pub fn collide(edit a: End, a_id: NodeId, edit b: End, b_id: NodeId, frame: Fram
   a.assignment.slot_of(a_id) is some(slot) and b.assignment.slot_of(b_id) == slot
 }
 
-pub type Step = register(NodeId) | remove(NodeId) | advance
-
 // With nothing booked, a node that's told of each change that a station accepts, and of no other,
 // works out every frame as the station does.
-pub fn keeps_in_step(edit station: Station, edit end: End, steps: [Step]) -> Bool {
+pub fn keeps_in_step(edit station: Station, edit end: End, requests: [Request]) -> Bool {
   proved require station.schedule.is_same_network(end.schedule), not station.has_bookings()
 
   claim result
 
-  for step in steps {
+  for request in requests {
     invariant station.schedule.is_same_network(end.schedule) and not station.has_bookings()
 
-    match step {
+    match request {
       :register(node) => {
         station.register(node) catch _ { continue }
         end.schedule.register(node) catch _ {}
@@ -98,6 +96,8 @@ pub fn keeps_in_step(edit station: Station, edit end: End, steps: [Step]) -> Boo
         end.schedule.assign(frame, edit end.assignment)
         if end.assignment.owners != station.assignment.owners { return false }
       }
+      :cancel(_) | :short_notice(_) | :full_notice(_) => ask(edit station, request)
+      :book(_, _) => {}  // It takes a follower to keep up with bookings.
     }
   }
 
