@@ -24,8 +24,7 @@ pub spec fn since_of(node: NodeId, schedule: Schedule, waiting_since: [Frame]) -
   waiting_since.get(rank) else 0
 }
 
-// Whether, of the nodes that a set has once some ids are flipped, a list has just those that came
-// in.
+// Whether a list has each node that flipping the ids brings in, and no node that stays in.
 pub spec fn names_newcomers(newcomers: [NodeId], before: Schedule, ids: [NodeId]) -> Bool {
   every node: NodeId {
     if before.nodes.has(node) != ids.has(node) { newcomers.has(node) == ids.has(node) }
