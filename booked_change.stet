@@ -184,7 +184,8 @@ fn BookedChange.add_flips(edit self, earlier: [NodeId]) {
 
 // Flips some ids in a station's three lists, or in a booked change's. The waits of those that come
 // in begin at `frame`. The caller names those in `newcomers`, which saves a search for the others.
-pub fn flip_nodes(
+// It's inline, with its helpers, so that a direct change pays nothing for sharing it.
+pub inline fn flip_nodes(
   ids: [NodeId],
   newcomers: [NodeId],
   frame: Frame,

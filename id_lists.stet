@@ -51,7 +51,7 @@ pub fn flip_all(ids: [NodeId], flips: [NodeId]) -> List<NodeId> {
 }
 
 // Returns the position at which it put the id in, or took it out.
-pub fn flip(edit ids: List<NodeId>, node: NodeId) -> Size {
+pub inline fn flip(edit ids: List<NodeId>, node: NodeId) -> Size {
   proved require ascends(ids)
 
   claim ascends(ids)

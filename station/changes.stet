@@ -129,7 +129,7 @@ pub fn Station.book(edit self, register: [NodeId] = [], remove: [NodeId] = []) -
 }
 
 // Flips some ids from the next frame on.
-fn Station.change_now(edit self, ids: [NodeId], newcomers: [NodeId]) {
+inline fn Station.change_now(edit self, ids: [NodeId], newcomers: [NodeId]) {
   proved require @frames_until_change() == 0
   proved require ascends(ids), names_newcomers(newcomers, @schedule, ids)
 

@@ -92,7 +92,7 @@ fn Station.skip_to(edit self, frame: Frame) {
 
 // Counts the frames before `frame` as run, and brings in any change that's booked for it. It can go
 // no further than the next change.
-fn Station.move_to(edit self, frame: Frame) {
+inline fn Station.move_to(edit self, frame: Frame) {
   proved require frame > @next_frame
   proved require @spent == @changes.size or frame <= @changes[@spent].frame
 
