@@ -154,6 +154,16 @@ pub fn waits_span_one_change(
     spec before = station
     ask(edit station, request)
     spec is_new_set = station.changed_at != before.changed_at
+
+    // At a change, each wait began during the old set, and has had less than that set's bound.
+    prove if is_new_set and station.waiting_time(node) is some(frames) {
+      station.next_frame - frames > before.changed_at
+    }
+
+    prove if is_new_set and station.waiting_time(node) is some(frames) {
+      frames <= longest_wait(before)
+    }
+
     spec old_set_began = if is_new_set { before.changed_at } else { old_set_began }
     spec old_longest_wait = if is_new_set { longest_wait(before) } else { old_longest_wait }
   }
